@@ -1,0 +1,92 @@
+// The hiragana signs, and how each is spelled in Latin letters.
+
+// How a sign is made from another one: with two ticks, with a circle, or by writing it small.
+pub type Form = plain | voiced(Kana) | circled(Kana) | small(Kana)
+
+// The first spelling is the usual one. A small sign has none, since it only changes a neighbor.
+// `stems` is what's left of the spellings before a small ゃ, ゅ or ょ, for the signs that take one.
+pub table Kana | glyph: Char | spellings: [Str]   | stems: [Str] = [] | form: Form = :plain {
+  a            | 'あ'        | ["a"]
+  i            | 'い'        | ["i"]
+  u            | 'う'        | ["u"]
+  e            | 'え'        | ["e"]
+  o            | 'お'        | ["o"]
+  ka           | 'か'        | ["ka"]
+  ki           | 'き'        | ["ki"]             | ["k"]
+  ku           | 'く'        | ["ku"]
+  ke           | 'け'        | ["ke"]
+  ko           | 'こ'        | ["ko"]
+  sa           | 'さ'        | ["sa"]
+  shi          | 'し'        | ["shi", "si"]      | ["sh", "s"]
+  su           | 'す'        | ["su"]
+  se           | 'せ'        | ["se"]
+  so           | 'そ'        | ["so"]
+  ta           | 'た'        | ["ta"]
+  chi          | 'ち'        | ["chi", "ti"]      | ["ch", "t"]
+  tsu          | 'つ'        | ["tsu", "tu"]
+  te           | 'て'        | ["te"]
+  to           | 'と'        | ["to"]
+  na           | 'な'        | ["na"]
+  ni           | 'に'        | ["ni"]             | ["n"]
+  nu           | 'ぬ'        | ["nu"]
+  ne           | 'ね'        | ["ne"]
+  no           | 'の'        | ["no"]
+  ha           | 'は'        | ["ha"]
+  hi           | 'ひ'        | ["hi"]             | ["h"]
+  fu           | 'ふ'        | ["fu", "hu"]
+  he           | 'へ'        | ["he"]
+  ho           | 'ほ'        | ["ho"]
+  ma           | 'ま'        | ["ma"]
+  mi           | 'み'        | ["mi"]             | ["m"]
+  mu           | 'む'        | ["mu"]
+  me           | 'め'        | ["me"]
+  mo           | 'も'        | ["mo"]
+  ya           | 'や'        | ["ya"]
+  yu           | 'ゆ'        | ["yu"]
+  yo           | 'よ'        | ["yo"]
+  ra           | 'ら'        | ["ra"]
+  ri           | 'り'        | ["ri"]             | ["r"]
+  ru           | 'る'        | ["ru"]
+  re           | 'れ'        | ["re"]
+  ro           | 'ろ'        | ["ro"]
+  wa           | 'わ'        | ["wa"]
+  wo           | 'を'        | ["wo", "o"]
+  n            | 'ん'        | ["n", "nn", "n'"]
+  ga           | 'が'        | ["ga"]             | _                 | :voiced(:ka)
+  gi           | 'ぎ'        | ["gi"]             | ["g"]             | :voiced(:ki)
+  gu           | 'ぐ'        | ["gu"]             | _                 | :voiced(:ku)
+  ge           | 'げ'        | ["ge"]             | _                 | :voiced(:ke)
+  go           | 'ご'        | ["go"]             | _                 | :voiced(:ko)
+  za           | 'ざ'        | ["za"]             | _                 | :voiced(:sa)
+  ji           | 'じ'        | ["ji", "zi"]       | ["j", "z"]        | :voiced(:shi)
+  zu           | 'ず'        | ["zu"]             | _                 | :voiced(:su)
+  ze           | 'ぜ'        | ["ze"]             | _                 | :voiced(:se)
+  zo           | 'ぞ'        | ["zo"]             | _                 | :voiced(:so)
+  da           | 'だ'        | ["da"]             | _                 | :voiced(:ta)
+  di           | 'ぢ'        | ["ji", "di", "zi"] | ["j", "d", "z"]   | :voiced(:chi)
+  du           | 'づ'        | ["zu", "du"]       | _                 | :voiced(:tsu)
+  de           | 'で'        | ["de"]             | _                 | :voiced(:te)
+  do           | 'ど'        | ["do"]             | _                 | :voiced(:to)
+  ba           | 'ば'        | ["ba"]             | _                 | :voiced(:ha)
+  bi           | 'び'        | ["bi"]             | ["b"]             | :voiced(:hi)
+  bu           | 'ぶ'        | ["bu"]             | _                 | :voiced(:fu)
+  be           | 'べ'        | ["be"]             | _                 | :voiced(:he)
+  bo           | 'ぼ'        | ["bo"]             | _                 | :voiced(:ho)
+  pa           | 'ぱ'        | ["pa"]             | _                 | :circled(:ha)
+  pi           | 'ぴ'        | ["pi"]             | ["p"]             | :circled(:hi)
+  pu           | 'ぷ'        | ["pu"]             | _                 | :circled(:fu)
+  pe           | 'ぺ'        | ["pe"]             | _                 | :circled(:he)
+  po           | 'ぽ'        | ["po"]             | _                 | :circled(:ho)
+  small_ya     | 'ゃ'        | []                 | _                 | :small(:ya)
+  small_yu     | 'ゅ'        | []                 | _                 | :small(:yu)
+  small_yo     | 'ょ'        | []                 | _                 | :small(:yo)
+  small_tsu    | 'っ'        | []                 | _                 | :small(:tsu)
+}
+
+pub Kana is Shown {
+  fn text(self) -> Text { "{@glyph}" }
+}
+
+const by_glyph = Map.of(Kana.all, sign => (sign.glyph, sign))
+
+pub fn Kana.of(glyph: Char) -> Kana? { by_glyph.get(glyph) }
