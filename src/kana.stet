@@ -90,3 +90,39 @@ pub Kana is Shown {
 const by_glyph = Map.of(Kana.all, sign => (sign.glyph, sign))
 
 pub fn Kana.of(glyph: Char) -> Kana? { by_glyph.get(glyph) }
+
+// A glide is a small ゃ, ゅ or ょ, which takes the place of the vowel before it.
+pub fn Kana.is_glide(self) -> Bool { self is :small_ya | :small_yu | :small_yo }
+
+pub fn Kana.takes_glide(self) -> Bool { not @stems.is_empty() }
+
+// Whether a small っ can come before this sign.
+pub fn Kana.can_be_doubled(self) -> Bool {
+  not (@form is :small(_) or self is :a | :i | :u | :e | :o | :wo | :n)
+}
+
+// ん sounds like m before such a sign.
+pub fn Kana.closes_lips(self) -> Bool { @spellings.any(spelling => spelling[0] is 'b' | 'p' | 'm') }
+
+// How a glide is spelled after these letters. Its y is already heard in sh, ch and j.
+pub fn Kana.endings_after(self, letters: Str) -> List<Text> {
+  require @is_glide()
+
+  vowel = match self {
+    :small_ya => "a"
+    :small_yu => "u"
+    else => "o"
+  }
+
+  if letters.ends_with("sh") or letters.ends_with("ch") { return [vowel] }
+  if letters.ends_with("j") { [vowel, "y{vowel}"] } else { ["y{vowel}"] }
+}
+
+pub fn is_vowel(letter: u8) -> Bool { letter is 'a' | 'i' | 'u' | 'e' | 'o' }
+
+// How a small っ is spelled before these letters.
+pub fn doubling_letters(letters: Str) -> List<Text> {
+  if letters.starts_with("ch") { return ["t", "c"] }
+  first = letters.get(0) else return []
+  if first.is_letter() and not is_vowel(first) { ["{Char(first)}"] } else { [] }
+}
