@@ -1,0 +1,29 @@
+// Whether an answer is right.
+import ./word { Sound }
+
+// The answer is one listed spelling of each sound, in order, and nothing more.
+pub spec fn spells(sounds: [Sound], answer: [u8]) -> Bool {
+  last = sounds.last() else return answer.size == 0
+  any spelling in last.spellings {
+    answer.ends_with(spelling.bytes)
+      and spells(sounds[..sounds.size - 1], answer[..answer.size - spelling.size])
+  }
+}
+
+// Where one sound ends isn't always plain, as in "onna" and "onnna", so this follows every way at
+// once. `can_end[n]` says whether the first n letters spell the sounds so far.
+pub fn is_right(sounds: [Sound], answer: [u8]) -> Bool {
+  claim result == spells(sounds, answer)
+
+  var can_end = List.filled_by(answer.size + 1, end => end == 0)
+  for at, sound in sounds {
+    invariant can_end.size == answer.size + 1
+    invariant every end in 0..=answer.size { can_end[end] == spells(sounds[..at], answer[..end]) }
+
+    can_end = List.filled_by(answer.size + 1, end => sound.spellings.any(spelling => {
+      answer[..end].ends_with(spelling.bytes) and can_end[end - spelling.size]
+    }))
+  }
+
+  can_end[answer.size]
+}
