@@ -1,0 +1,40 @@
+import ./kana { Kana }
+
+fn entries(text: Str) -> List<Text> { parse(text).words.map(word => "{word}={word.meaning}") }
+
+test "a meaning may follow a space, a tab or a comma" {
+  expect entries("ねこ cat\nいぬ\tdog\r\nあし,leg, foot\nうみ\u{3000}sea\n  そら  ")
+    == ["ねこ=cat", "いぬ=dog", "あし=leg, foot", "うみ=sea", "そら="]
+}
+
+test "comments, blank lines and repeats are passed over quietly" {
+  text = "\u{feff}# animals\n\nねこ cat\nねこ again\n"
+  expect entries(text) == ["ねこ=cat"] and parse(text).skipped.is_empty()
+}
+
+test "a separate voicing mark joins its sign" { expect entries("かき\u{3099} key") == ["かぎ=key"] }
+
+test "a line that isn't a word is skipped, with its number and the reason" {
+  list = parse("猫 cat\nいぬ\n\nあっ\n,comma")
+  expect list.words.size == 1
+  expect list.skipped == [
+    SkippedLine { number: 1, reason: :unknown_sign('猫') },
+    SkippedLine { number: 4, reason: :misplaced(:small_tsu) },
+    SkippedLine { number: 5, reason: :empty },
+  ]
+}
+
+test "any text can be parsed" (text: Text) {
+  expect parse(text).words.all(word => not word.signs.is_empty())
+}
+
+test "every line of the built-in list is a different word, with a meaning" {
+  lines = built_in_text.lines().count(line => not line.is_empty() and not line.starts_with("#"))
+  expect built_in.words.size == lines
+  expect built_in.words.all(word => not word.meaning.is_empty())
+}
+
+test "the built-in list has at least two words for each sign" {
+  sign = each(Kana.all)
+  expect built_in.words.count(word => word.signs.has(sign)) >= 2
+}
