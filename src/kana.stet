@@ -91,14 +91,26 @@ const by_glyph = Map.of(Kana.all, sign => (sign.glyph, sign))
 
 pub fn Kana.of(glyph: Char) -> Kana? { by_glyph.get(glyph) }
 
+pub fn Kana.is_small(self) -> Bool { @form is :small(_) }
+
 // A glide is a small ゃ, ゅ or ょ, which takes the place of the vowel before it.
 pub fn Kana.is_glide(self) -> Bool { self is :small_ya | :small_yu | :small_yo }
+
+// The small form of や, ゆ or よ.
+pub fn Kana.glide(self) -> Kana? {
+  match self {
+    :ya => :small_ya
+    :yu => :small_yu
+    :yo => :small_yo
+    else => none
+  }
+}
 
 pub fn Kana.takes_glide(self) -> Bool { not @stems.is_empty() }
 
 // Whether a small っ can come before this sign.
 pub fn Kana.can_be_doubled(self) -> Bool {
-  not (@form is :small(_) or self is :a | :i | :u | :e | :o | :wo | :n)
+  not (@is_small() or self is :a | :i | :u | :e | :o | :wo | :n)
 }
 
 // ん sounds like m before such a sign.
@@ -116,6 +128,10 @@ pub fn Kana.endings_after(self, letters: Str) -> List<Text> {
 
   if letters.ends_with("sh") or letters.ends_with("ch") { return [vowel] }
   if letters.ends_with("j") { [vowel, "y{vowel}"] } else { ["y{vowel}"] }
+}
+
+pub fn Kana.combined_with(self, glide: Kana) -> List<Text> {
+  @stems.flat_map(stem => glide.endings_after(stem).map(ending => "{stem}{ending}"))
 }
 
 pub fn is_vowel(letter: u8) -> Bool { letter is 'a' | 'i' | 'u' | 'e' | 'o' }

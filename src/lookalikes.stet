@@ -43,7 +43,7 @@ pub fn tip(first: Kana, second: Kana) -> Text? {
   if shape(first) == shape(second) { return "{marks(first)}, and {marks(second)}." }
 
   // ば and ぼ are as close as は and ほ, but a small sign is like its large one alone.
-  if first.form is :small(_) or second.form is :small(_) { return none }
+  if first.is_small() or second.is_small() { return none }
   shapes = (shape(first), shape(second))
   (_, _, text) = try similar_shapes.first_where(((x, y, _)) => shapes == (x, y) or shapes == (y, x))
   text

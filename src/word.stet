@@ -69,7 +69,7 @@ pub fn Word.sounds(self) -> List<Sound> {
     main = if is_doubled { start + 1 } else { start }
     var spellings = @spellings_at(main), end = main + 1
     if @signs.get(end) is some(glide) and glide.is_glide() {
-      spellings = combined(@signs[main], glide)
+      spellings = @signs[main].combined_with(glide)
       end += 1
     }
 
@@ -85,10 +85,6 @@ pub fn Word.sounds(self) -> List<Sound> {
 }
 
 pub fn Word.usual_spelling(self) -> Text { @sounds().map(sound => sound.spellings[0]).join("") }
-
-fn combined(sign: Kana, glide: Kana) -> List<Text> {
-  sign.stems.flat_map(stem => glide.endings_after(stem).map(ending => "{stem}{ending}"))
-}
 
 fn doubled(spelling: Str) -> List<Text> {
   kana.doubling_letters(spelling).map(letter => "{letter}{spelling}")

@@ -1,0 +1,147 @@
+import sim
+import ./answer { is_right }
+import ./word { glyphs }
+import ./word_list { built_in }
+
+// Shows each piece as its sign and letters, and then what's wrong with it: ! if it's garbled, - if
+// it's skipped, or the sign that it was taken for.
+fn divided(text: Str, typed: Answer) -> Text {
+  pieces = divide(Word.parse(text), typed).map(piece => {
+    mark = piece.mark else return "+{piece.letters}"
+    verdict = match mark.reading {
+      :right => ""
+      :skipped => "-"
+      :garbled => "!"
+      :mistaken_for(other) => ">{other}"
+    }
+
+    "{mark.sign}{piece.letters}{verdict}"
+  })
+
+  pieces.join(" ")
+}
+
+test "a misread sign leaves its neighbors alone, whatever the lengths" {
+  expect divided("ねこ", "reko") == "ねre>れ こko"
+  expect divided("さかな", "chikana") == "さchi>ち かka なna"
+  expect divided("つくえ", "ukue") == "つu>う くku えe"
+  expect divided("ひと", "shito") == "ひshi>し とto"
+  expect divided("やま", "kyama") == "やkya! まma"
+}
+
+test "part of a misread sound earns nothing" {
+  expect divided("あい", "kaki") == "あka>か いki>き"
+  expect divided("あお", "oa") == "あo>お おa>あ"
+}
+
+test "of two signs with one spelling, the lookalike is suspected" {
+  expect divided("つき", "zuki") == "つzu>づ きki"
+  expect divided("すき", "zuki") == "すzu>ず きki"
+}
+
+test "a skipped sign doesn't shift the rest" {
+  expect divided("さかな", "sana") == "さsa か- なna"
+  expect divided("おかあさん", "okasan") == "おo かka あ- さsa んn"
+  expect divided("とうきょう", "tokyo") == "とto う- きk ょyo う-"
+  expect divided("おんな", "ona") == "おo ん- なna"
+}
+
+test "a question mark stands for one sign" {
+  expect divided("もも", "?mo") == "も?- もmo"
+  expect divided("きゃく", "?yaku") == "き?- ゃya くku"
+}
+
+test "a typo counts against its own sign" {
+  expect divided("ねこ", "nwko") == "ねnw! こko"
+  expect divided("ねこ", "enko") == "ねen! こko"
+  expect divided("すし", "sush") == "すsu しsh!"
+  expect divided("ほんや", "homya") == "ほho んm! やya"
+}
+
+test "extra letters count against no sign" {
+  expect divided("ねこ", "nekko") == "ねne +k こko"
+  expect divided("ねこ", "nekoshi") == "ねne こko +shi"
+}
+
+test "the two halves of a combined sound are marked apart" {
+  expect divided("きゃく", "kyuku") == "きk ゃyu>ゅ くku"
+  expect divided("きゃく", "gyaku") == "きg>ぎ ゃya くku"
+  expect divided("きゃく", "kaku") == "きk ゃa! くku"
+  expect divided("いしゃ", "icha") == "いi しch>ち ゃa"
+  expect divided("いしゃ", "isyo") == "いi しs ゃyo>ょ"
+  expect divided("いしゃ", "ishi") == "いi しshi ゃ-"
+}
+
+test "small and large signs are mistaken both ways" {
+  expect divided("びょういん", "biyouin") == "びbi ょyo>よ うu いi んn"
+  expect divided("びよういん", "byouin") == "びb よyo>ょ うu いi んn"
+  expect divided("きって", "kitsute") == "きki っtsu>つ てte"
+  expect divided("いつか", "ikka") == "いi つk>っ かka"
+}
+
+test "a doubled consonant is marked apart from the sign that it doubles" {
+  expect divided("きって", "kite") == "きki っ- てte"
+  expect divided("きって", "kisso") == "きki っs てso>そ"
+  expect divided("きって", "kitye") == "きki っt てye!"
+  expect divided("きって", "kikte") == "きki っk! てte"
+  expect divided("まっちゃ", "matchu") == "まma っt ちch ゃu>ゅ"
+  expect divided("まっちゃ", "macha") == "まma っ- ちch ゃa"
+}
+
+test "other spellings are still right in a wrong answer" {
+  expect divided("しんぶん", "simpunn") == "しsi んm ぶpu>ぷ んnn"
+  expect divided("こんにちは", "konnisawa") == "こko んn にni ちsa>さ はwa"
+}
+
+fn blamed(pieces: [Piece]) -> List<Kana> {
+  pieces.filter_map(piece => piece.mark).filter(mark => mark.reading != :right).map(m => m.sign)
+}
+
+fn any_spellings(word: Word) -> List<Text> {
+  word.sounds().map(sound => sound.spellings[Sim.below(sound.spellings.size)])
+}
+
+test "no letter or sign is lost, whatever is typed" (signs: List<Kana>, keys: List<u8>) {
+  word = Word.parse(glyphs(signs.first_items(8))) catch _ { return }
+  typed = keys.first_items(30).map(key => "{Char("aiueokstnhymc'?x"[key % 16])}").join("")
+  pieces = divide(word, typed)
+  expect pieces.map(piece => piece.letters).join("") == typed
+  expect pieces.filter_map(piece => piece.mark?.sign) == word.signs
+}
+
+test "in every built-in word, a fault is found exactly when the answer is wrong" (seed: u8) {
+  for word in built_in.words.filter(_ => Sim.below(20) == seed % 20) {
+    right = any_spellings(word).join("")
+    at = Sim.below(right.size)
+    letter = Char(u8('a' + Sim.below(26)))
+    (head, tail) = (right[..at], right[at + 1..])
+    for typed in [right, "{head}{tail}", "{head}{letter}{tail}", "{head}{letter}{right[at..]}"] {
+      is_clean = divide(word, typed).all(piece => piece.mark?.reading == :right)
+      expect is_clean == is_right(word.sounds(), typed)
+    }
+  }
+}
+
+// This doesn't use the costs. It misreads one sound in every way, and knows which that was.
+test "one misread sound counts against that sign alone" {
+  set_time_limit(120s)
+  for word in built_in.words {
+    sounds = word.sounds()
+    usual = sounds.map(sound => sound.spellings[0])
+    for at, sound in sounds {
+      if sound.signs.size > 1 { continue }
+      for misreading in Kana.all.filter_map(other => other.spellings.first()) {
+        typed = "{usual[..at].join("")}{misreading}{usual[at + 1..].join("")}"
+        if is_right(sounds, typed) { continue }
+
+        // "ona" for おんな is also what skipping a neighbor would give, and that's likelier.
+        skipped = [at - 1, at + 1].first_where(neighbor => {
+          0 <= neighbor < usual.size
+            and typed == (usual[..neighbor] + usual[neighbor + 1..]).join("")
+        })
+
+        expect blamed(divide(word, typed)) == sounds[skipped else at].signs
+      }
+    }
+  }
+}
