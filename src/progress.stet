@@ -1,0 +1,87 @@
+// What the learner has been shown, and how she has read each sign lately.
+import ./kana { Kana }
+import ./lookalikes { are_alike }
+import ./marking { Mark, Reading }
+import ./word { Word }
+
+// A sign is learned when it has been read right this many times in a row.
+pub const streak_to_learn = 4
+
+// Older readings are dropped, so an old mix-up fades once she gets the sign right.
+const readings_kept = 12
+
+// `readings` has each sign that's been introduced, in that order, with its latest reading last.
+pub type Progress { pub readonly readings: Map<Kana, List<Reading>> = Map() }
+
+// She has lately read `shown` as `read_as`, which looks like it.
+pub data MixUp { shown: Kana, read_as: Kana, times: Size }
+
+pub fn Progress.new() -> Progress { Progress {} }
+
+pub fn Progress.has_met(self, sign: Kana) -> Bool { @readings.has(sign) }
+
+pub fn Progress.can_read(self, word: Word) -> Bool { word.signs.all(sign => @has_met(sign)) }
+
+pub fn Progress.introduce(edit self, sign: Kana) {
+  claim every other: Kana {
+    @has_met(other) == (other == sign or (old self).has_met(other))
+  }
+
+  if not @has_met(sign) { @readings[sign] = [] }
+}
+
+pub fn Progress.record(edit self, marks: [Mark]) {
+  require marks.all(mark => @has_met(mark.sign))
+  claim every sign: Kana { @has_met(sign) == (old self).has_met(sign) }
+
+  // A sign that wasn't in the word is left alone, even if another was mistaken for it.
+  claim every sign: Kana {
+    if marks.all(mark => mark.sign != sign) { @readings.get(sign) == (old @readings).get(sign) }
+  }
+
+  // A sign that was read right loses nothing by a mistake elsewhere in the word.
+  claim every sign: Kana {
+    if marks.all(mark => mark.sign != sign or mark.reading is :right) {
+      @streak(sign) >= (old self).streak(sign)
+    }
+  }
+
+  for mark in marks {
+    edit readings = @readings[mark.sign]
+    readings.push(mark.reading)
+    if readings.size > readings_kept { _ = readings.remove(0) }
+  }
+}
+
+// How many of the sign's latest readings were right in a row, up to `streak_to_learn`.
+pub fn Progress.streak(self, sign: Kana) -> Size {
+  readings = @readings.get(sign) else return 0
+  var streak = 0
+  while streak < min(streak_to_learn, readings.size)
+      and readings[readings.size - 1 - streak] is :right {
+    streak += 1
+  }
+
+  streak
+}
+
+pub fn Progress.has_learned(self, sign: Kana) -> Bool { @streak(sign) == streak_to_learn }
+
+pub fn Progress.times_mistaken(self, shown: Kana, read_as: Kana) -> Size {
+  readings = @readings.get(shown) else return 0
+  readings.count(reading => reading == :mistaken_for(read_as))
+}
+
+// The commonest come first.
+pub fn Progress.mix_ups(self) -> List<MixUp> {
+  var found = List<MixUp>()
+  for shown, readings in @readings {
+    for reading in readings {
+      if reading is :mistaken_for(read_as) and are_alike(shown, read_as) {
+        _ = found.push_unique(MixUp { shown, read_as, times: @times_mistaken(shown, read_as) })
+      }
+    }
+  }
+
+  found.sorted_by(mix_up => -mix_up.times)
+}
