@@ -34,15 +34,20 @@ const cost_per_extra_typo = 8
 const max_piece_size = 4
 
 // The first piece of the cheapest division of what's left, and the cost of all of it.
-data Step { cost: Int, end: Size, mark: Mark? }
+data Step { cost: Int, end: Size, reading: Reading? }
 
 // The pieces have all of the answer's letters in order, and one mark for each sign in order.
 pub fn divide(word: Word, answer: Answer) -> List<Piece> {
+  claim every piece in result {
+    if piece.mark is some(mark) { word.signs.has(mark.sign) }
+  }
+
   steps = cheapest_steps(word, answer)
   var pieces = List<Piece>(), at = 0, start = 0
   while steps[at][start] is some(step) {
-    pieces.push(Piece { letters: answer[start..step.end], mark: step.mark })
-    if step.mark is not none { at += 1 }
+    mark = step.reading.map(reading => Mark { sign: word.signs[at], reading })
+    pieces.push(Piece { letters: answer[start..step.end], mark })
+    if mark is not none { at += 1 }
     start = step.end
   }
 
@@ -61,13 +66,12 @@ fn cheapest_steps(word: Word, answer: Answer) -> List<List<Step?>> {
         if at < word.signs.size {
           place = Place { word, at, before: answer[..start], after: answer[end..] }
           (reading, cost) = place.judge(letters)
-          mark = Mark { sign: word.signs[at], reading }
-          choices.push(Step { cost: cost + (steps[at + 1][end]?.cost else 0), end, mark })
+          choices.push(Step { cost: cost + (steps[at + 1][end]?.cost else 0), end, reading })
         }
 
         if end > start {
           cost = leftover_cost(letters) + (steps[at][end]?.cost else 0)
-          choices.push(Step { cost, end, mark: none })
+          choices.push(Step { cost, end, reading: none })
         }
       }
 

@@ -1,0 +1,139 @@
+// The drill: meeting a sign, reading a word, and seeing what went wrong.
+import random { Rng }
+import ./answer { is_right, spells }
+import ./kana { Kana }
+import ./marking { Answer, Mark, Piece, divide }
+import ./order { gain, next_sign }
+import ./practice
+import ./progress { Progress }
+import ./word { Word }
+
+const recent_words_kept = 8
+const examples_shown = 4
+
+// `examples` has the first few of the words that the sign unlocks.
+pub data Lesson { sign: Kana, unlocked: Size, examples: List<Word> }
+
+pub type Stage = meeting(Lesson) | reading(Word) | correcting(Word, List<Piece>)
+
+pub type Words = List<Word> where not it.is_empty()
+
+pub type Drill {
+  pub readonly words: Frozen<Words>,
+  pub readonly progress: Progress,
+  pub readonly stage: Stage,
+  pub readonly readable_count: Size,
+  recent: List<Word>,
+  rng: Rng,
+}
+  // A practice word has only signs that have been introduced.
+  claim if @stage is :reading(word) {
+    every sign in word.signs { @progress.readings.has(sign) }
+  }
+
+  // The sign on offer is new, and no other would unlock more words.
+  claim if @stage is :meeting(lesson) { is_best(lesson.sign, @words.value, @progress) }
+
+spec fn is_best(sign: Kana, words: [Word], progress: Progress) -> Bool {
+  not progress.has_met(sign)
+    and every other: Kana { gain(other, words, progress) <= gain(sign, words, progress) }
+}
+
+pub fn Drill.new(take words: Words, take progress: Progress, seed: Int) -> Drill {
+  Drill.resume(Frozen.of(words), progress, [], random.new(seed))
+}
+
+// Carries on with a new sign if she's ready for one, and otherwise with a word.
+fn Drill.resume(
+  take words: Frozen<Words>,
+  take progress: Progress,
+  take recent: List<Word>,
+  take rng: Rng,
+) -> Drill {
+  claim identical(result.progress, old progress)
+
+  readable = words.value.filter(word => progress.can_read(word))
+  is_due = practice.is_ready_for_more(readable, progress)
+  stage: Stage = if is_due and next_lesson(words.value, progress) is some(lesson) {
+    :meeting(lesson)
+  } else {
+    :reading(practice.choose_word(readable, recent, progress, edit rng))
+  }
+
+  Drill { words, progress, stage, readable_count: readable.size, recent, rng }
+}
+
+fn next_lesson(words: [Word], progress: Progress) -> Lesson? {
+  claim if result is some(lesson) { is_best(lesson.sign, words, progress) }
+
+  sign = try next_sign(words, progress)
+  unlocked = words.filter(word => {
+    word.signs.has(sign) and word.signs.all(other => other == sign or progress.has_met(other))
+  })
+
+  Lesson { sign, unlocked: unlocked.size, examples: unlocked.first_items(examples_shown) }
+}
+
+// Leaves a lesson or a correction. A sign counts as introduced only once she has left its lesson.
+pub fn Drill.move_on(edit self) {
+  claim every sign: Kana {
+    @progress.has_met(sign)
+      == (old @progress.has_met(sign) or (old @stage is :meeting(lesson) and lesson.sign == sign))
+  }
+
+  if @stage is :reading(_) { return }
+  var progress = @progress
+  if @stage is :meeting(lesson) { progress.introduce(lesson.sign) }
+  self = Drill.resume(@words, progress, @recent, @rng)
+}
+
+// Offers the next sign now, for someone who already knows the ones so far.
+pub fn Drill.skip_ahead(edit self) {
+  if next_lesson(@words.value, @progress) is some(lesson) { @stage = :meeting(lesson) }
+}
+
+spec fn is_blamed(sign: Kana, pieces: [Piece]) -> Bool {
+  any piece in pieces {
+    piece.mark is some(mark) and mark.sign == sign and mark.reading != :right
+  }
+}
+
+// Returns whether the answer is right. If it isn't, the next stage is its correction.
+pub fn Drill.submit(edit self, typed: Answer) -> Bool {
+  require @stage is :reading(_)
+  claim if old @stage is :reading(word) { result == spells(word.sounds(), typed.bytes) }
+  claim every sign: Kana { @progress.has_met(sign) == (old @progress).has_met(sign) }
+
+  // A right answer sets no sign back.
+  claim if result {
+    every sign: Kana { @progress.streak(sign) >= (old @progress).streak(sign) }
+  }
+
+  // A wrong one sets back only the signs that its correction shows as misread.
+  claim if not result {
+    @stage is :correcting(_, shown) and every sign: Kana {
+      is_blamed(sign, shown) or @progress.streak(sign) >= (old @progress).streak(sign)
+    }
+  }
+
+  // No answer touches a sign that isn't in the word.
+  claim if old @stage is :reading(word) {
+    every sign: Kana {
+      word.signs.has(sign) or @progress.readings.get(sign) == (old @progress).readings.get(sign)
+    }
+  }
+
+  :reading(word) = @stage else panic("there's no word to answer")
+  recent = @recent.last_items(recent_words_kept - 1) + [word]
+  var progress = @progress
+  if is_right(word.sounds(), typed) {
+    progress.record(word.signs.map(sign => Mark { sign, reading: :right }))
+    self = Drill.resume(@words, progress, recent, @rng)
+    return true
+  }
+
+  pieces = divide(word, typed)
+  progress.record(pieces.filter_map(piece => piece.mark))
+  self = Drill { ..self, progress, recent, stage: :correcting(word, pieces) }
+  false
+}

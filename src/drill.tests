@@ -1,0 +1,78 @@
+import ./word_list { built_in }
+
+fn drill_of(list: Str) -> Drill {
+  Drill.new(word_list.parse(list.replace(" ", "\n")).words, Progress.new(), 1)
+}
+
+// Plays until every word can be read, misreading this share of the sounds. Returns how many answers
+// that took. It keeps its own list of the signs that it has been shown.
+fn answers_to_finish(words: Words, percent_wrong: Int, seed: Int) -> Int {
+  var drill = Drill.new(words, Progress.new(), seed), rng = random.new(seed + 1)
+  var shown = Set<Kana>(), answers = 0
+  while drill.readable_count < words.size and answers < 5000 {
+    match copy drill.stage {
+      :meeting(lesson) => {
+        expect shown.add(lesson.sign)
+        before = drill.readable_count
+        drill.move_on()
+        expect drill.readable_count == before + lesson.unlocked
+      }
+      :reading(word) => {
+        expect word.signs.all(sign => shown.has(sign))
+        spellings = word.sounds().map(sound => {
+          if rng.below(100) < percent_wrong { "?" } else { sound.spellings[0] }
+        })
+
+        expect drill.submit(spellings.join("")) == not spellings.has("?")
+        answers += 1
+      }
+      :correcting(_, _) => drill.move_on()
+    }
+  }
+
+  answers
+}
+
+test "a perfect reader gets through the built-in list in a few hundred words" {
+  expect 200 < answers_to_finish(built_in.words, 0, each(1, 2)) < 500
+}
+
+test "someone who misses one sound in ten gets through it too" {
+  set_time_limit(120s)
+  expect answers_to_finish(built_in.words, 10, each(1, 2)) < 1500
+}
+
+test "any list can be finished" (picks: List<u16>, first: u16, seed: u8) {
+  words = ([first] + picks.first_items(10)).map(pick => built_in.words[pick % built_in.words.size])
+  expect answers_to_finish(words, 0, seed) < 500
+}
+
+test "someone who gets everything wrong is given no more signs" {
+  var drill = Drill.new(built_in.words, Progress.new(), 1)
+  while drill.stage is :meeting(_) { drill.move_on() }
+  for _ in 0..50 {
+    expect not drill.submit("?")
+    drill.move_on()
+    expect drill.stage is :reading(_)
+  }
+}
+
+test "a mistake is recorded against the sign that was misread, and no other" {
+  var drill = drill_of("ねこ")
+  while drill.stage is :meeting(_) { drill.move_on() }
+  expect not drill.submit("reko")
+  expect drill.progress.readings[:ne] == [:mistaken_for(:re)]
+  expect drill.progress.readings[:ko] == [:right]
+  expect drill.progress.readings.size == 2
+}
+
+test "skipping ahead offers the next sign, if there is one" {
+  var drill = drill_of("あ ああ あああ ああああ あああああ い")
+  drill.move_on()
+  expect drill.stage is :reading(_)
+  drill.skip_ahead()
+  expect drill.stage is :meeting(Lesson { sign: :i, unlocked: 1, .. })
+  drill.move_on()
+  drill.skip_ahead()
+  expect drill.stage is :reading(_)
+}
