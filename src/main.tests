@@ -15,7 +15,7 @@ test "Esc quits, and the terminal is put back" {
   run_as_written()
   Stdin.after(2s, "\x1b")
   expect main() == 0 and Terminal.mode is :normal
-  expect Stdout.out.contains("あ")
+  expect Stdout.out.contains("New sign")
 }
 
 test "Ctrl-C isn't a success" {

@@ -1,9 +1,79 @@
 // What the screen shows, and what each key does.
 import extra/term_ui as ui
+import extra/tui { Run }
+import ./app { App }
 import ./chart
+import ./lesson
+import ./styles { accent, good, muted, strong, warning }
+import ./word { Word }
 
-pub fn show() {
-  ui.column(height: :fill, padding: (2, 1), () => chart.show())
+// This runs several times for each key, so it changes the state only inside a handler.
+pub fn show(edit app: App) {
+  handle_keys(edit app)
+  ui.column(height: :fill, padding: (2, 0), () => {
+    header(app)
+    ui.spacer()
+    ui.column(gap: 1, () => if app.is_chart_open { chart.show() } else { stage(app) })
+    ui.spacer()
+    if not app.notice.is_empty() { ui.text(app.notice, style: warning) }
+    ui.key_help()
+  })
+}
+
+fn handle_keys(edit app: App) {
+  ui.intercept_keys(event => {
+    app.notice.clear()
+    if event is :key(:char(char), :plain) and not app.is_chart_open { app.type_char(char) }
+    false
+  })
+
+  if app.is_chart_open {
+    if ui.is_pressed(:tab, help: "back") or ui.is_pressed(:escape) { app.is_chart_open = false }
+    return
+  }
+
+  is_reading = app.drill.stage is :reading(_)
+  if ui.is_pressed(:enter, help: if is_reading { "check" } else { "go on" }) { app.enter() }
+  if ui.is_pressed(:backspace) { app.erase() }
+  if ui.is_pressed(:tab, help: "chart") { app.is_chart_open = true }
+  if is_reading and app.drill.readable_count < app.drill.words.size {
+    if ui.is_pressed(:char('+'), help: "next sign now") { app.skip_ahead() }
+  }
+
   if ui.is_pressed(:escape, help: "quit") { ui.quit() }
-  ui.key_help()
+}
+
+fn header(app: App) {
+  (readable, total) = (app.drill.readable_count, app.drill.words.size)
+  signs = app.drill.progress.readings.size.with_noun("sign", "signs")
+  ui.row(() => {
+    ui.label("Read Kana From Day One", style: strong, width: :fill)
+    ui.label("{signs}, {readable.with_commas()} of {total.with_noun("word", "words")}")
+  })
+
+  ui.progress_bar(readable, total, style: good)
+}
+
+fn stage(app: App) {
+  if app.just_read is some(word) { praise(word) } else { ui.label("") }
+  match app.drill.stage {
+    :meeting(offer) => lesson.show(offer, app.drill.progress)
+    :reading(word) => question(word, app.typed)
+    :correcting(word, _) => ui.text("{word} is {word.usual_spelling()}.", align: :center)
+  }
+}
+
+fn praise(word: Word) {
+  runs: List<Run> = [
+    Run { text: "✓ {word}  {word.usual_spelling()}", style: good },
+    Run { text: "  {word.meaning}", style: muted },
+  ]
+  ui.styled_text(runs, wraps: false, align: :center)
+}
+
+fn question(word: Word, typed: Str) {
+  ui.label("")
+  ui.text(word.signs.map(sign => "{sign}").join(" "), style: strong, align: :center)
+  ui.text("{typed}_", style: accent, align: :center)
+  ui.text("Type how it sounds. Put ? for a sign that you don't know.", style: muted, align: :center)
 }

@@ -1,9 +1,81 @@
 // A Session runs the view with no terminal.
+import ./drill { Drill }
 import ./kana { Kana }
+import ./progress { Progress }
+import ./word_list
 
-test "the chart has every sign" {
-  var session = ui.Session.new((80, 24))
-  screen = session.render((edit provider) => with ui.View = edit provider { show() }).text()
-  expect Kana.all.all(sign => screen.contains("{sign}"))
-  expect screen.contains("さ sa  し shi す su")
+type Player { app: App, session: ui.Session }
+
+// She has met these signs already.
+fn Player.new(list: Str, met: Str = "", size: (Int, Int) = (80, 24)) -> Player {
+  var progress = Progress.new()
+  for glyph in met.chars { progress.introduce(Kana.of(glyph) else panic("not a sign")) }
+  drill = Drill.new(word_list.parse(list).words, progress, 1)
+  Player { app: App { drill }, session: ui.Session.new(size) }
+}
+
+// Returns the text on the screen after these keys.
+fn Player.press(edit self, keys: Str) -> Text {
+  @session.send_keys(keys)
+  @session.render((edit provider) => with ui.View = edit provider { show(edit @app) }).text()
+}
+
+test "signs are introduced until there's a word to read" {
+  var player = Player("ねこ cat")
+  first = player.press("")
+  expect first.contains("こ is ko.") and first.contains("need another sign")
+  second = player.press("\r")
+  expect second.contains("ね is ne.") and second.contains("1 new word:")
+  third = player.press("\r")
+  expect third.contains("ね こ") and third.contains("2 signs, 1 of 1 word")
+  expect not third.contains("cat")
+}
+
+test "a lesson lists every spelling, and warns of lookalikes that she has met" {
+  screen = Player("ち", met: "さ").press("")
+  expect screen.contains("ち is chi or ti.") and screen.contains("さ opens")
+  expect not screen.contains("ら")
+  expect Player("きゅ", met: "き").press("").contains("きゅ is kyu, and しゅ is shu or syu.")
+}
+
+test "a right answer shows the word's meaning" {
+  expect Player("すし sushi rolls", met: "すし")
+    .press("susi\r")
+    .contains("✓ すし  sushi  sushi rolls")
+}
+
+test "capitals, spaces and Backspace don't spoil an answer" {
+  expect Player("ねこ", met: "ねこ").press("\x7fNe kx\x7fo").contains(" neko_")
+}
+
+test "typing kana brings a hint, until the next key" {
+  var player = Player("ねこ", met: "ねこ")
+  expect player.press("ね").contains("Latin letters") and player.app.typed == ""
+  expect not player.press("n").contains("Latin letters")
+}
+
+test "Enter with nothing typed counts against nothing" {
+  var player = Player("ねこ", met: "ねこ")
+  expect player.press("\r\r").contains("ね こ")
+  expect player.app.drill.progress.readings[:ne].is_empty()
+}
+
+test "+ brings the next sign, and drops what was typed" {
+  var player = Player("あ\nああ\nあああ\nああああ\nあああああ\nい", met: "あ")
+  expect player.press("a+").contains("い is i.") and player.app.typed == ""
+}
+
+test "the chart takes no letters, and leaves the answer as it was" {
+  var player = Player("ねこ", met: "ねこ")
+  chart = player.press("ne\txyz\r")
+  expect Kana.all.all(sign => chart.contains("{sign}"))
+  expect chart.contains("さ sa  し shi す su")
+  expect player.press("\t").contains(" ne_")
+}
+
+test "any keys can be pressed on a screen of any size" (columns: u8, rows: u8, keys: List<u8>) {
+  var player =
+    Player("まっちゃ tea\nちち\nま\nまま\nちま\nまち\nさ", size: (Int(columns), Int(rows)))
+  choices: [Str] = ["\r", "\r", "\r", "ma", "chi", "t", "?", "+", "\t", "\x7f", "é"]
+  for key in keys.first_items(25) { _ = player.press(choices[key % choices.size]) }
 }

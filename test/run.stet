@@ -29,7 +29,9 @@ fn main() {
   :started(child) = exec.start(program, options) else panic("it didn't start")
   terminal = Exec.stream(child, :input) else panic("it has no terminal")
   var screen = tui.Pane.new(80, 24, 0)
-  wait_for(terminal, edit screen, "し shi")
+  wait_for(terminal, edit screen, "は is ha.")
+  terminal.add("\r\r\r".bytes)
+  wait_for(terminal, edit screen, "Type how it sounds")
   terminal.add("\x1b".bytes)
 
   // Read to the end, since it can't end while the terminal's buffer is full.
