@@ -3,6 +3,7 @@ import extra/term_ui as ui
 import extra/tui { Run }
 import ./app { App }
 import ./chart
+import ./correction
 import ./lesson
 import ./styles { accent, good, muted, strong, warning }
 import ./word { Word }
@@ -59,7 +60,7 @@ fn stage(app: App) {
   match app.drill.stage {
     :meeting(offer) => lesson.show(offer, app.drill.progress)
     :reading(word) => question(word, app.typed)
-    :correcting(word, _) => ui.text("{word} is {word.usual_spelling()}.", align: :center)
+    :correcting(word, pieces) => correction.show(word, pieces, app.drill.progress)
   }
 }
 

@@ -44,6 +44,37 @@ test "a right answer shows the word's meaning" {
     .contains("✓ すし  sushi  sushi rolls")
 }
 
+// The lines of the correction for this answer, without their margins.
+fn corrected(glyphs: Str, typed: Str) -> Text {
+  lines = Player(glyphs, met: glyphs).press("{typed}\r").lines().map(line => "{line.trim()}")
+  lines[2..lines.size - 1].filter(line => not line.is_empty()).join("\n")
+}
+
+test "a correction lines up each sound with what was typed for it" {
+  expect corrected("しゅっぱつ", "shobatsuu") == """
+    しゅ  っぱ  つ
+    you typed  sho   ·ba   tsu  u
+    it reads   shu   ppa   tsu
+    You read ゅ as ょ. Small ゅ joins the sign before it: きゅ is kyu, and しゅ
+    is shu or syu.
+    You left out っ. Small っ doubles the next consonant, so きって is kitte.
+    You read ぱ as ば. ぱ is pa.
+    They look alike: ぱ has a small circle, and ば has two ticks.
+    The extra "u" counts against no sign.
+    """
+}
+
+test "a sign that she doesn't know is explained, once" {
+  expect corrected("ももや", "??ya").ends_with("mo  mo  ya\nも is mo.")
+}
+
+test "a mix-up that's repeated is counted" {
+  var player = Player("いぬ", met: "いぬ")
+  expect player.press("ime\r").contains("They look alike: ぬ ends in a small loop")
+  expect player.press("\rime\r").contains("Mixed up 2 times lately: ぬ ends in a small loop")
+  expect not player.press("\riko\r").contains("loop")
+}
+
 test "capitals, spaces and Backspace don't spoil an answer" {
   expect Player("ねこ", met: "ねこ").press("\x7fNe kx\x7fo").contains(" neko_")
 }

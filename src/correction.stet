@@ -1,0 +1,108 @@
+// The card after a wrong answer, which lines up the signs with the letters that she typed for them.
+import extra/term_ui as ui
+import extra/tui { Run }
+import ./lesson { explanation }
+import ./lookalikes
+import ./marking { Mark, Piece, dont_know }
+import ./progress { Progress }
+import ./styles { bad, good, muted, warning }
+import ./word { Word }
+
+// One sound, or letters that were left over between two.
+data Column { signs: List<Run> = [], typed: List<Run> = [], spelling: List<Run> = [] }
+
+pub fn show(word: Word, pieces: [Piece], progress: Progress) {
+  heading = Column {
+    typed: [Run { text: "you typed", style: muted }],
+    spelling: [Run { text: "it reads", style: muted }],
+  }
+
+  ui.row(gap: 2, () => {
+    ui.spacer()
+    for column in [heading] + columns(word, pieces) { show_column(column) }
+    ui.spacer()
+  })
+
+  ui.text(word.meaning, style: muted, align: :center)
+  ui.column(
+    () => for run in remarks(pieces, progress) {
+      ui.text(run.text, style: run.style, align: :center)
+    }
+  )
+}
+
+fn show_column(column: Column) {
+  ui.column(
+    width: :fit,
+    () => for runs in [column.signs, column.typed, column.spelling] {
+      ui.styled_text(runs, wraps: false)
+    },
+  )
+}
+
+fn columns(word: Word, pieces: [Piece]) -> List<Column> {
+  var found = List<Column>(), next = 0
+  for sound in word.sounds() {
+    var leftovers = Column {}
+    while pieces[next].mark is none {
+      leftovers.add(pieces[next])
+      next += 1
+    }
+
+    if not leftovers.typed.is_empty() { found.push(leftovers) }
+    var column = Column { spelling: [Run { text: sound.spellings[0] }] }
+    while column.signs.size < sound.signs.size {
+      column.add(pieces[next])
+      next += 1
+    }
+
+    found.push(column)
+  }
+
+  var leftovers = Column {}
+  for piece in pieces[next..] { leftovers.add(piece) }
+  if not leftovers.typed.is_empty() { found.push(leftovers) }
+  found
+}
+
+fn Column.add(edit self, piece: Piece) {
+  mark = piece.mark else return @typed.push(Run { text: piece.letters, style: warning })
+  style = if mark.reading is :right { good } else { bad }
+  @signs.push(Run { text: "{mark.sign}", style })
+  @typed.push(Run { text: if piece.letters.is_empty() { "·" } else { piece.letters }, style })
+}
+
+fn remarks(pieces: [Piece], progress: Progress) -> List<Run> {
+  var found = List<Run>()
+  for piece in pieces {
+    mark = piece.mark else continue
+    opening = complaint(mark, piece.letters) else continue
+    _ = found.push_unique(Run { text: "{opening}{explanation(mark.sign)}" })
+    if mix_up_warning(mark, progress) is some(text) {
+      _ = found.push_unique(Run { text, style: warning })
+    }
+  }
+
+  if pieces.any(piece => piece.mark is none) {
+    extra = pieces.filter(piece => piece.mark is none).map(piece => piece.letters).join("")
+    found.push(Run { text: "The extra \"{extra}\" counts against no sign." })
+  }
+
+  found
+}
+
+fn complaint(mark: Mark, letters: Str) -> Text? {
+  match mark.reading {
+    :right => none
+    :skipped => if letters == dont_know { "" } else { "You left out {mark.sign}. " }
+    :garbled => "You typed \"{letters}\" for {mark.sign}. "
+    :mistaken_for(other) => "You read {mark.sign} as {other}. "
+  }
+}
+
+fn mix_up_warning(mark: Mark, progress: Progress) -> Text? {
+  :mistaken_for(other) = mark.reading else return none
+  tip = try lookalikes.tip(mark.sign, other)
+  times = progress.times_mistaken(mark.sign, other)
+  if times > 1 { "Mixed up {times} times lately: {tip}" } else { "They look alike: {tip}" }
+}
