@@ -91,6 +91,14 @@ const by_glyph = Map.of(Kana.all, sign => (sign.glyph, sign))
 
 pub fn Kana.of(glyph: Char) -> Kana? { by_glyph.get(glyph) }
 
+// A sign is saved as its glyph.
+pub Kana is FromText {
+  fn read(text: Str) -> Kana? {
+    [glyph] = text.char_list() else return none
+    Kana.of(glyph)
+  }
+}
+
 pub fn Kana.is_small(self) -> Bool { @form is :small(_) }
 
 // A glide is a small ゃ, ゅ or ょ, which takes the place of the vowel before it.

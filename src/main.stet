@@ -1,49 +1,100 @@
-// kana
+// kana [--data FOLDER]
 //
 // A drill for reading hiragana, which fills the terminal.
 import cli
 import io
+import json
 import screen_io { ScreenIo }
 import terminal
 import extra/term_ui as ui
 import ./app { App }
 import ./drill { Drill }
 import ./progress { Progress }
+import ./storage
 import ./view
 import ./word_list
 
 // Teaches you to read hiragana, a word at a time.
-data Options is cli.Cli {}
+data Options {
+  folder: cli.File?,  // keep your progress here, and not under your home folder
+}
+
+Options is cli.Cli { folder as "--data FOLDER" }
 
 // How long the program has to finish after a signal such as SIGTERM.
 const time_to_stop = 5s
 
+type Failure { message: LogLine }
+
+// `last_tried` is the progress as of the latest save, whether or not that worked.
+type State { app: App, last_tried: Progress, is_unsaved: Bool = false }
+
+// The view runs several times for each key, but this saves once for each change. The drill goes on
+// after a failure, and the next change tries again.
+fn autosave(folder: Path, edit state: State) {
+  if state.app.drill.progress == state.last_tried { return }
+  state.last_tried = state.app.drill.progress
+  state.is_unsaved = false
+  storage.save(folder, state.last_tried) catch e {
+    state.is_unsaved = true
+    state.app.notice = "Your progress isn't saved: {e}"
+  }
+}
+
 // Takes over the terminal, runs the view until it ends, and then puts the terminal back.
-fn run_on_screen(edit app: App) -> ui.Ending {
+fn run_on_screen(folder: Path, edit state: State) -> ui.Ending {
   (ending, received) = terminal.full_screen(time_to_stop, screen => with ScreenIo = screen.io() {
     // Without the mouse, she can select a word and copy it.
     options = ui.Options { uses_mouse: false }
-    ui.run(edit app, options, (edit draft, edit provider) => with ui.View = edit provider {
-      view.show(edit draft)
+    ui.run(edit state, options, (edit draft, edit provider) => with ui.View = edit provider {
+      autosave(folder, edit draft)
+      view.show(edit draft.app)
     })
-  })
+  }) catch e {
+    fail Failure { message: "can't use the terminal: {e}" }
+  }
 
   // If a signal stopped the program, it exits by that signal once main has returned.
   if received is some(signal) { Signals.exit_with_signal(signal) }
   ending
 }
 
-fn main() -> u8 {
-  _ = cli.read<Options>("kana") catch e { return cli.report(e) }
-  var app = App {
-    drill: Drill.new(word_list.built_in.words, Progress.new(), Random.below(1 << 62)),
+fn run(options: Options) -> ui.Ending {
+  folder = options.folder?.path()
+    else (storage.default_folder() catch e { fail Failure { message: "{e}" } })
+  _lock = storage.lock(folder) catch e {
+    fail Failure {
+      message: match e {
+        storage.InUse(_) => "another drill is using your progress, so quit that one first"
+        io.Error(reason) => "can't keep your progress: {reason}"
+      },
+    }
   }
 
-  ending = run_on_screen(edit app) catch e {
-    return io.report(1, "kana: can't use the terminal: {e}")
+  progress = storage.load(folder) catch e {
+    fail Failure {
+      message: match e {
+        json.Error(reason) => "{storage.file_in(folder).display()} is damaged: {reason}"
+        io.Error(reason) => "can't read your progress: {reason}"
+      },
+    }
   }
 
-  // Save the user's work however it ended, but act on what they chose only after a quit.
+  app = App { drill: Drill.new(word_list.built_in.words, progress, Random.below(1 << 62)) }
+  var state = State { app, last_tried: progress }
+  ending = run_on_screen(folder, edit state)
+  if state.is_unsaved or state.app.drill.progress != state.last_tried {
+    storage.save(folder, state.app.drill.progress) catch e {
+      fail Failure { message: "your latest progress isn't saved: {e}" }
+    }
+  }
+
+  ending
+}
+
+pub fn main() -> u8 {
+  options = cli.read<Options>("kana") catch e { return cli.report(e) }
+  ending = run(options) catch failure { return io.report(1, "kana: {failure.message}") }
   match ending {
     :quit => 0
     :interrupted => 130  // as a shell reports Ctrl-C

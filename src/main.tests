@@ -1,9 +1,11 @@
 // These tests run the real main on a fake terminal. Time is simulated, so waiting takes no time.
 import sockets { FakeSignals }
-import system { FakeEnv, FakeLog, FakeStdin, FakeStdout }
+import system { FakeDisk, FakeEnv, FakeLog, FakeStdin, FakeStdout }
 import unix { FakeTerminal }
+import ./word
 
-with Env = FakeEnv.new(),
+with Env = FakeEnv { vars: Map(), arguments: ["--data", "mine"] },
+  Fs, Disk, FileInfo, FileControl = FakeDisk.new(),
   Log = FakeLog.new(),
   Signals = FakeSignals.new(),
   Stdin = FakeStdin { input: [], stays_open: true },
@@ -34,4 +36,39 @@ test "the terminal is put back after SIGTERM" {
 test "it says so if there's no terminal" {
   Terminal.attached = false
   expect main() == 1 and Log.lines.any(line => line.contains("can't use the terminal"))
+}
+
+fn saved_signs() -> Text { word.glyphs(storage.load("mine").readings.keys()) }
+
+test "however it's stopped, the next run carries on" {
+  run_as_written()
+  Stdin.after(1s, "\r\r")
+  match each("escape", "interrupt", "hang up") {
+    "escape" => Stdin.after(2s, "\x1b")
+    "interrupt" => Stdin.after(1s, "\x03")
+    else => Signals.after(2s, :hup)
+  }
+
+  _ = main()
+  expect saved_signs() == "はい"
+  Stdin.after(1s, "\r")
+  Stdin.after(2s, "\x1b")
+  expect main() == 0 and saved_signs() == "はいえ"
+}
+
+test "a full disk is reported on the screen, and again at the end" {
+  run_as_written()
+  Fs.free_bytes = 0
+  Stdin.after(1s, "\r")
+  Stdin.after(2s, "\x1b")
+  expect main() == 1 and Stdout.out.contains("Your progress isn't saved")
+  expect Log.lines.any(line => line.contains("your latest progress isn't saved"))
+}
+
+test "a damaged file is left alone" {
+  run_as_written()
+  damaged = each("", "shopping list", `{"readings":{"ア":[]}}`, `{"newer":1}`)
+  Fs.files["mine/progress.json"] = copy damaged.bytes
+  expect main() == 1 and Fs.files["mine/progress.json"] == damaged
+  expect Log.lines.any(line => line.contains("is damaged"))
 }

@@ -1,4 +1,5 @@
 // What the learner has been shown, and how she has read each sign lately.
+import json { Json }
 import ./kana { Kana }
 import ./lookalikes { are_alike }
 import ./marking { Mark, Reading }
@@ -12,6 +13,8 @@ const readings_kept = 12
 
 // `readings` has each sign that's been introduced, in that order, with its latest reading last.
 pub type Progress { pub readonly readings: Map<Kana, List<Reading>> = Map() }
+
+pub Progress is Json { is_saved = true }
 
 // She has lately read `shown` as `read_as`, which looks like it.
 pub data MixUp { shown: Kana, read_as: Kana, times: Size }

@@ -34,6 +34,11 @@ test "only lookalikes are mix-ups, and the commonest comes first" {
     == [MixUp { shown: :nu, read_as: :me, times: 2 }, MixUp { shown: :ne, read_as: :re, times: 1 }]
 }
 
+test "progress reads back as it was saved, in the order that the signs came" (progress: Progress) {
+  loaded = json.decode_saved<Progress>(json.encode(progress))
+  expect loaded == progress and loaded.readings.keys() == progress.readings.keys()
+}
+
 test "a mix-up fades after twelve more readings" {
   var progress = having_met([:nu])
   progress.repeat(1, :nu, :mistaken_for(:me))
