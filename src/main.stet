@@ -1,10 +1,11 @@
-// kana [--data FOLDER]
+// kana [--words FILE] [--data FOLDER]
 //
 // A drill for reading hiragana, which fills the terminal.
 import cli
 import io
 import json
 import screen_io { ScreenIo }
+import system
 import terminal
 import extra/term_ui as ui
 import ./app { App }
@@ -12,14 +13,15 @@ import ./drill { Drill }
 import ./progress { Progress }
 import ./storage
 import ./view
-import ./word_list
+import ./word_list { WordList }
 
 // Teaches you to read hiragana, a word at a time.
 data Options {
+  words: cli.File?,   // practice this list, which has a word and its meaning on each line
   folder: cli.File?,  // keep your progress here, and not under your home folder
 }
 
-Options is cli.Cli { folder as "--data FOLDER" }
+Options is cli.Cli { words as "--words FILE", folder as "--data FOLDER" }
 
 // How long the program has to finish after a signal such as SIGTERM.
 const time_to_stop = 5s
@@ -59,7 +61,19 @@ fn run_on_screen(folder: Path, edit state: State) -> ui.Ending {
   ending
 }
 
+fn import_words(path: Path) -> WordList {
+  text = io.read_text(path) catch e { fail Failure { message: "can't read the words: {e}" } }
+  list = word_list.parse(text)
+  if list.words.is_empty() {
+    report = "{path.display()} has no words in hiragana. {list.describe_skipped()}"
+    fail Failure { message: system.unquoted_line(report.trim()) }
+  }
+
+  list
+}
+
 fn run(options: Options) -> ui.Ending {
+  list = if options.words is some(file) { import_words(file.path()) } else { word_list.built_in }
   folder = options.folder?.path()
     else (storage.default_folder() catch e { fail Failure { message: "{e}" } })
   _lock = storage.lock(folder) catch e {
@@ -80,7 +94,11 @@ fn run(options: Options) -> ui.Ending {
     }
   }
 
-  app = App { drill: Drill.new(word_list.built_in.words, progress, Random.below(1 << 62)) }
+  app = App {
+    drill: Drill.new(list.words, progress, Random.below(1 << 62)),
+    notice: list.describe_skipped(),
+  }
+
   var state = State { app, last_tried: progress }
   ending = run_on_screen(folder, edit state)
   if state.is_unsaved or state.app.drill.progress != state.last_tried {

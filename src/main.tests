@@ -72,3 +72,38 @@ test "a damaged file is left alone" {
   expect main() == 1 and Fs.files["mine/progress.json"] == damaged
   expect Log.lines.any(line => line.contains("is damaged"))
 }
+
+fn use_list(contents: [u8]) {
+  Fs.files["list.txt"] = copy contents
+  Env.arguments = ["--data", "mine", "--words", "list.txt"]
+}
+
+test "an imported list sets the order, and its skipped lines are reported" {
+  run_as_written()
+  use_list("ぬの cloth\nネコ cat\nの of\n")
+  Stdin.after(1s, "\r\r")
+  Stdin.after(2s, "\x1b")
+  expect main() == 0 and saved_signs() == "のぬ"
+  expect Stdout.out.contains("Skipped 1 line. Line 2: ネ isn't one of the signs taught here.")
+}
+
+test "signs that she met in one list count in another" {
+  run_as_written()
+  Stdin.after(1s, "\r\r\x03")
+  _ = main()
+  use_list("はい yes")
+  Stdin.after(1s, "hai\r")
+  Stdin.after(2s, "\x1b")
+  expect main() == 0 and storage.load("mine").streak(:ha) == 1
+}
+
+test "a list that can't be used is refused, with the reason" {
+  run_as_written()
+  (contents, reason): (List<u8>, Str) = each(
+    (copy "".bytes, "list.txt has no words in hiragana."),
+    (copy "cat\n".bytes, "Line 1: c isn't one of the signs"),
+    ([0x82, 0xcb], "UTF-8"),
+  )
+  use_list(contents)
+  expect main() == 1 and Log.lines.any(line => line.contains(reason))
+}

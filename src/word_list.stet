@@ -32,4 +32,11 @@ pub fn parse(text: Str) -> WordList {
   list
 }
 
+// A whole dictionary may have thousands of skipped lines, so this names only the first few.
+pub fn WordList.describe_skipped(self) -> Text {
+  if @skipped.is_empty() { return "" }
+  reasons = @skipped.first_items(3).map(line => " Line {line.number}: {line.reason}.")
+  "Skipped {@skipped.size.with_noun("line", "lines")}.{reasons.join("")}"
+}
+
 fn is_separator(char: Char) -> Bool { char.is_space() or char is ',' | '\u{3000}' }
