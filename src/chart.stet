@@ -1,7 +1,10 @@
-// The chart of signs, in the traditional rows of five.
+// The signs that she has met, in the traditional rows of five, and the ones that she mixes up.
 import extra/term_ui as ui
 import extra/tui { Run, Style }
 import ./kana { Kana }
+import ./lookalikes
+import ./progress { Progress }
+import ./styles { good, muted, strong, warning }
 
 // A space is a gap in the row.
 const plain_rows: [Str] = [
@@ -14,31 +17,69 @@ const derived_rows: [Str] = [
 ]
 
 const cell_width = 7
+const mix_ups_shown = 4
+const learning = Style { ..warning, underline: true }
 
-pub fn show() {
+pub fn show(progress: Progress) {
   ui.row(gap: 3, () => {
-    grid(plain_rows)
-    grid(derived_rows)
+    grid(plain_rows, progress)
+    ui.column(gap: 1, () => {
+      grid(derived_rows, progress)
+      legend()
+    })
+  })
+
+  other_spellings(progress)
+  mix_ups(progress)
+}
+
+fn grid(rows: [Str], progress: Progress) {
+  ui.column(width: :fixed(5 * cell_width), () => {
+    for row in rows {
+      ui.row(() => for glyph in row.chars { cell(Kana.of(glyph), progress) })
+    }
   })
 }
 
-fn grid(rows: [Str]) {
-  ui.column(
-    width: :fixed(5 * cell_width),
-    () => for row in rows {
-      ui.row(
-        () => for glyph in row.chars {
-          runs: List<Run> = if Kana.of(glyph) is some(sign) { cell(sign) } else { [] }
-          ui.styled_text(runs, wraps: false, width: :fixed(cell_width))
-        }
-      )
-    },
-  )
+fn cell(sign: Kana?, progress: Progress) {
+  runs: List<Run> = match sign {
+    none => []
+    some(unmet) if not progress.has_met(unmet) => [Run { text: "・", style: muted }]
+    some(met) => [
+      Run { text: "{met}", style: if progress.has_learned(met) { good } else { learning } },
+      Run { text: " {met.spellings.first() else ""}" },
+    ]
+  }
+
+  ui.styled_text(runs, wraps: false, width: :fixed(cell_width))
 }
 
-fn cell(sign: Kana) -> List<Run> {
-  [
-    Run { text: "{sign} " },
-    Run { text: sign.spellings.first() else "", style: Style { dim: true } },
-  ]
+fn legend() {
+  ui.styled_text([
+    Run { text: "learned", style: good },
+    Run { text: "  " },
+    Run { text: "learning", style: learning },
+    Run { text: "  ・to come", style: muted },
+  ])
+}
+
+fn other_spellings(progress: Progress) {
+  signs = Kana.all.filter(sign => progress.has_met(sign) and sign.spellings.size > 1)
+  if signs.is_empty() { return }
+  ui.text("Also: {signs.map(sign => "{sign} {sign.spellings[1..].join("/")}").join(", ")}")
+}
+
+fn mix_ups(progress: Progress) {
+  found = progress.mix_ups()
+  if found.is_empty() { return }
+  ui.column(() => {
+    ui.label("Lookalikes that you've mixed up lately", style: strong)
+    for mix_up in found.first_items(mix_ups_shown) {
+      tip = lookalikes.tip(mix_up.shown, mix_up.read_as) else panic("a mix-up is of lookalikes")
+      ui.styled_text([
+        Run { text: "{mix_up.shown} as {mix_up.read_as} ×{mix_up.times}  ", style: warning },
+        Run { text: tip },
+      ])
+    }
+  })
 }

@@ -14,7 +14,12 @@ pub fn show(edit app: App) {
   ui.column(height: :fill, padding: (2, 0), () => {
     header(app)
     ui.spacer()
-    ui.column(gap: 1, () => if app.is_chart_open { chart.show() } else { stage(app) })
+    ui.column(gap: 1, () => if app.is_chart_open {
+      chart.show(app.drill.progress)
+    } else {
+      stage(app)
+    })
+
     ui.spacer()
     if not app.notice.is_empty() { ui.text(app.notice, style: warning) }
     ui.key_help()

@@ -98,10 +98,19 @@ test "+ brings the next sign, and drops what was typed" {
 
 test "the chart takes no letters, and leaves the answer as it was" {
   var player = Player("ねこ", met: "ねこ")
-  chart = player.press("ne\txyz\r")
-  expect Kana.all.all(sign => chart.contains("{sign}"))
-  expect chart.contains("さ sa  し shi す su")
+  expect player.press("ne\txyz\r").contains("ね ne")
   expect player.press("\t").contains(" ne_")
+}
+
+test "the chart has a place for every sign, and lists their other spellings" {
+  chart = Player("ねこ", met: word.glyphs(Kana.all)).press("\t")
+  expect Kana.all.all(sign => chart.contains("{sign}"))
+  expect chart.contains("さ sa  し shi す su") and chart.contains("し si, ち ti")
+}
+
+test "the chart hides the signs to come, and lists her mix-ups" {
+  chart = Player("いぬ", met: "いぬ").press("ime\r\rime\r\t")
+  expect not chart.contains("あ") and chart.contains("ぬ as め ×2  ぬ ends in a small loop")
 }
 
 test "any keys can be pressed on a screen of any size" (columns: u8, rows: u8, keys: List<u8>) {
