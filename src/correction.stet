@@ -1,4 +1,5 @@
 // The card after a wrong answer, which lines up the signs with the letters that she typed for them.
+import unicode
 import extra/term_ui as ui
 import extra/tui { Run }
 import ./lesson { explanation }
@@ -9,19 +10,25 @@ import ./styles { bad, good, muted, warning }
 import ./word { Word }
 
 // One sound, or letters that were left over between two.
-data Column { signs: List<Run> = [], typed: List<Run> = [], spelling: List<Run> = [] }
+data Column {
+  signs: List<Run> = [],
+  typed: List<Run> = [],
+  spelling: List<Run> = [],
+  has_mistake: Bool = false,
+}
 
-pub fn show(word: Word, pieces: [Piece], progress: Progress) {
-  heading = Column {
-    typed: [Run { text: "you typed", style: muted }],
-    spelling: [Run { text: "it reads", style: muted }],
+const column_gap = 2
+
+const heading = Column {
+  typed: [Run { text: "you typed", style: muted }],
+  spelling: [Run { text: "it reads", style: muted }],
+}
+
+pub fn show(word: Word, pieces: [Piece], progress: Progress, screen_width: Int) {
+  // If the word takes several rows, those that were all right are left out, to save room.
+  for row in wrap(columns(word, pieces), screen_width) {
+    if row.any(column => column.has_mistake) { show_row(row) }
   }
-
-  ui.row(gap: 2, () => {
-    ui.spacer()
-    for column in [heading] + columns(word, pieces) { show_column(column) }
-    ui.spacer()
-  })
 
   ui.text(word.meaning, style: muted, align: :center)
   ui.column(
@@ -31,12 +38,38 @@ pub fn show(word: Word, pieces: [Piece], progress: Progress) {
   )
 }
 
-fn show_column(column: Column) {
+fn width_of(runs: [Run]) -> Int { runs.sum(run => unicode.display_width(run.text)) }
+
+fn Column.lines(self) -> List<List<Run>> { [@signs, @typed, @spelling] }
+
+fn Column.width(self) -> Int {
+  max(width_of(@signs), max(width_of(@typed), width_of(@spelling))) + column_gap
+}
+
+// Each row begins with the heading.
+fn wrap(all: [Column], screen_width: Int) -> List<List<Column>> {
+  var rows = List<List<Column>>(), row: List<Column> = [heading]
+  for column in all {
+    if row.size > 1 and row.sum(placed => placed.width()) + column.width() > screen_width {
+      rows.push(replace(edit row, [heading]))
+    }
+
+    row.push(column)
+  }
+
+  rows + [row]
+}
+
+fn show_row(row: [Column]) {
   ui.column(
-    width: :fit,
-    () => for runs in [column.signs, column.typed, column.spelling] {
-      ui.styled_text(runs, wraps: false)
-    },
+    () => for line in 0..3 {
+      runs = row.flat_map(column => {
+        cell = column.lines()[line]
+        cell + [Run { text: " ".repeat(column.width() - width_of(cell)) }]
+      })
+
+      ui.styled_text(runs, wraps: false, align: :center)
+    }
   )
 }
 
@@ -66,6 +99,7 @@ fn columns(word: Word, pieces: [Piece]) -> List<Column> {
 }
 
 fn Column.add(edit self, piece: Piece) {
+  if piece.mark?.reading != :right { @has_mistake = true }
   mark = piece.mark else return @typed.push(Run { text: piece.letters, style: warning })
   style = if mark.reading is :right { good } else { bad }
   @signs.push(Run { text: "{mark.sign}", style })

@@ -13,14 +13,17 @@ pub fn show(edit app: App) {
   handle_keys(edit app)
   ui.column(height: :fill, padding: (2, 0), () => {
     header(app)
-    ui.spacer()
-    ui.column(gap: 1, () => if app.is_chart_open {
-      chart.show(app.drill.progress)
-    } else {
-      stage(app)
+    ui.with_size((width, _) => {
+      ui.spacer()
+      ui.column(gap: 1, () => if app.is_chart_open {
+        chart.show(app.drill.progress)
+      } else {
+        stage(app, width)
+      })
+
+      ui.spacer()
     })
 
-    ui.spacer()
     if not app.notice.is_empty() { ui.text(app.notice, style: warning) }
     ui.key_help()
   })
@@ -60,12 +63,12 @@ fn header(app: App) {
   ui.progress_bar(readable, total, style: good)
 }
 
-fn stage(app: App) {
+fn stage(app: App, width: Int) {
   if app.just_read is some(word) { praise(word) } else { ui.label("") }
   match app.drill.stage {
     :meeting(offer) => lesson.show(offer, app.drill.progress)
     :reading(word) => question(word, app.typed)
-    :correcting(word, pieces) => correction.show(word, pieces, app.drill.progress)
+    :correcting(word, pieces) => correction.show(word, pieces, app.drill.progress, width)
   }
 }
 

@@ -64,6 +64,12 @@ test "a correction lines up each sound with what was typed for it" {
     """
 }
 
+test "a word that's wider than the screen still shows its mistake" {
+  screen = corrected("ねこ".repeat(100), "neko".repeat(99) + "reko")
+  expect screen.count("you typed") == 1 and screen.contains("re  ko\nit reads")
+  expect not screen.contains("…")
+}
+
 test "a sign that she doesn't know is explained, once" {
   expect corrected("ももや", "??ya").ends_with("mo  mo  ya\nも is mo.")
 }
