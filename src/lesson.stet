@@ -47,11 +47,14 @@ pub fn explanation(sign: Kana) -> Text {
   "{sign} is {sign.spellings.join(" or ")}{ending}."
 }
 
-// Only the lookalikes that she has met are worth a warning.
+// Only the lookalikes that she has met are worth a warning. A tip about は and ほ would only
+// distract her from ぼ.
 fn tips(sign: Kana, progress: Progress) -> List<Text> {
   var found = List<Text>()
   for other in progress.readings.keys() {
-    if lookalikes.tip(sign, other) is some(tip) { _ = found.push_unique(tip) }
+    if lookalikes.tip(sign, other) is some(tip) and tip.contains("{sign}") {
+      _ = found.push_unique(tip)
+    }
   }
 
   found

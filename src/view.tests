@@ -35,6 +35,7 @@ test "a lesson lists every spelling, and warns of lookalikes that she has met" {
   screen = Player("ち", met: "さ").press("")
   expect screen.contains("ち is chi or ti.") and screen.contains("さ opens")
   expect not screen.contains("ら")
+  expect not Player("ぼ", met: "はほ").press("").contains("は")
   expect Player("きゅ", met: "き").press("").contains("きゅ is kyu, and しゅ is shu or syu.")
 }
 
