@@ -1,0 +1,62 @@
+#!/usr/bin/env python3
+"""Runs the built program, $PROGRAM, on a list the size of a large dictionary, and on one long word."""
+import fcntl
+import json
+import os
+import pty
+import random
+import select
+import struct
+import subprocess
+import termios
+import time
+
+SIGNS = "あいうえおかきくけこさしすせそたちつてとなにぬねのはひふへほまみむめもやゆよらりるれろわんがぎぐげござじずぜぞばびぶべぼ"
+
+
+class Drill:
+    def __init__(self, name, words):
+        with open(f"{name}.txt", "w", encoding="utf-8") as file:
+            file.write("\n".join(words))
+        self.name = name
+        self.keyboard, terminal = pty.openpty()
+        fcntl.ioctl(terminal, termios.TIOCSWINSZ, struct.pack("4H", 24, 80, 0, 0))
+        command = [os.environ["PROGRAM"], "--words", f"{name}.txt", "--data", name]
+        self.program = subprocess.Popen(command, stdin=terminal, stdout=terminal)
+        os.close(terminal)
+        self.press("", "New sign")
+
+    def press(self, keys, expected):
+        start = time.monotonic()
+        os.write(self.keyboard, keys.encode())
+        output = b""
+        while expected.encode() not in output:
+            assert select.select([self.keyboard], [], [], 30)[0], f"no {expected!r} in {output!r}"
+            output += os.read(self.keyboard, 65536)
+        print(f"{self.name}: {time.monotonic() - start:.2f} s until {expected!r}")
+
+    def quit(self):
+        os.write(self.keyboard, b"\x1b")
+        try:
+            while os.read(self.keyboard, 65536):
+                pass
+        except OSError:
+            pass  # On Linux, this is how a read says that the program has closed the terminal.
+        assert self.program.wait() == 0
+        with open(f"{self.name}/progress.json", encoding="utf-8") as file:
+            return json.load(file)["readings"]
+
+
+random.seed(1)
+words = ["".join(random.choices(SIGNS, k=random.randint(2, 8))) for _ in range(200_000)]
+drill = Drill("dictionary", words)
+drill.press("\r" * 5, "Type how")
+drill.press("?\r", "you typed")
+drill.press("\r+\r" * len(SIGNS) + "?\r", f"{len(SIGNS)} signs")
+assert len(drill.quit()) == len(SIGNS)
+
+drill = Drill("long", ["ねこ" * 100])
+drill.press("\r\r", "Type how")
+drill.press("neko" * 99 + "reko\r", "you typed")
+readings = drill.quit()
+assert readings["ね"][-1] == {"mistaken_for": "れ"} and set(readings["こ"]) == {"right"}, readings
