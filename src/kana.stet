@@ -142,7 +142,7 @@ pub fn Kana.combined_with(self, glide: Kana) -> List<Text> {
   @stems.flat_map(stem => glide.endings_after(stem).map(ending => "{stem}{ending}"))
 }
 
-pub fn is_vowel(letter: u8) -> Bool { letter is 'a' | 'i' | 'u' | 'e' | 'o' }
+fn is_vowel(letter: u8) -> Bool { letter is 'a' | 'i' | 'u' | 'e' | 'o' }
 
 // How a small っ is spelled before these letters.
 pub fn doubling_letters(letters: Str) -> List<Text> {

@@ -2,7 +2,7 @@
 //
 // Every way of dividing it has a cost, which is higher the less likely its mistakes are, and the
 // cheapest is taken.
-import ./kana { Kana, doubling_letters, is_vowel }
+import ./kana { Kana, doubling_letters }
 import ./lookalikes { are_alike }
 import ./word { Word }
 
@@ -123,10 +123,7 @@ fn Place.judge(self, letters: Str) -> (Reading, Int) {
 // Whether these letters would be right if `sign` stood in this place.
 fn Place.fits(self, sign: Kana, letters: Str) -> Bool {
   if sign is :small_tsu { return @fits_doubling(letters) }
-  if sign.is_glide() {
-    follows_vowel = @before.bytes.last() is some(letter) and is_vowel(letter)
-    return not follows_vowel and sign.endings_after(@before).has(letters)
-  }
+  if sign.is_glide() { return @fits_glide(sign, letters) }
 
   shown = @word.signs[@at]
   if shown.takes_glide() and sign.stems.has(letters) and @is_next_joined(letters) { return true }
@@ -135,6 +132,18 @@ fn Place.fits(self, sign: Kana, letters: Str) -> Bool {
   }
 
   sign.spellings.has(letters)
+}
+
+// A glide isn't joined if the sign before it was sounded in full, as in "kiya" for きゃ. After a
+// slip in the stem, as in "dha" for しゃ, it's right if it would suit the word's own stem.
+fn Place.fits_glide(self, glide: Kana, letters: Str) -> Bool {
+  suits_typed = glide.endings_after(@before).has(letters)
+  if not @word.signs[@at].is_glide() { return suits_typed }
+
+  lead = @word.signs[@at - 1]
+  if lead.spellings.any(spelling => @before.ends_with(spelling)) { return false }
+  if lead.stems.any(stem => @before.ends_with(stem)) { return suits_typed }
+  suits_typed or lead.stems.any(stem => glide.endings_after(stem).has(letters))
 }
 
 // っ is right if she doubles whatever consonant she reads next. It's also right if she types the

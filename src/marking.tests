@@ -69,6 +69,8 @@ test "the two halves of a combined sound are marked apart" {
   expect divided("きゃく", "kaku") == "きk ゃa! くku"
   expect divided("いしゃ", "icha") == "いi しch>ち ゃa"
   expect divided("いしゃ", "isyo") == "いi しs ゃyo>ょ"
+  expect divided("いしゃ", "idha") == "いi しdh! ゃa"
+  expect divided("ちきゅう", "chiyuu") == "ちchi き- ゅyu うu"
   expect divided("いしゃ", "ishi") == "いi しshi ゃ-"
 }
 
@@ -144,4 +146,22 @@ test "one misread sound counts against that sign alone" {
       }
     }
   }
+}
+
+test "one wrong or missing letter counts against one sign at most, with three exceptions" {
+  set_time_limit(120s)
+  var against_more = Set<Text>()
+  for word in built_in.words.filter(word => word.signs.any(sign => sign.is_small() or sign is :n)) {
+    right = word.usual_spelling()
+    for at in 0..right.size {
+      for slip in ["", "a", "i", "d", "h", "k", "n", "s", "t", "x", "y"] {
+        typed = "{right[..at]}{slip}{right[at + 1..]}"
+        if blamed(divide(word, typed)).size > 1 { _ = against_more.add(typed) }
+      }
+    }
+  }
+
+  // The first two are just what missing both small signs gives. In the third, the slip turns the
+  // "ch" of まっちゃ into its other stem, which needs "ya".
+  expect against_more == Set.of(["hapiyou", "ropiyaku", "matcta"].map(typed => "{typed}"))
 }
