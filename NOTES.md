@@ -14,3 +14,29 @@
 4. No other sign would have let me read more new words than the one that I'm taught next.
 5. I'm never stuck: there's always a word to read, and reading well brings every word of the list.
 6. What I've learned isn't lost, however the program stops.
+
+## Other rules
+- There are 75 signs. が, ぱ and each of the small ゃ, ゅ, ょ and っ are introduced on their own.
+- When signs unlock equally many words, the one whose words are nearest to readable comes first. A
+  sign that no word in the list has is never introduced.
+- A sign is learned after four right readings in a row. The next sign comes when the newest one is
+  learned and each of the others was right when last read, or while fewer than five words can be
+  read. A sign that's in no readable word holds nothing up.
+- Most words are chosen for a sign that needs work. The same word comes twice running only if it's
+  the only one.
+- Only a sign's last twelve readings are kept, so a mix-up is forgotten after that.
+- Taking one sign for another counts against the one that was shown. If they look alike, both get
+  more practice.
+- Extra letters make an answer wrong, but count against no sign.
+- Capitals count as small letters, spaces are ignored, and Enter does nothing on an empty answer.
+- は is typed ha. At the end of こんにちは, こんばんは, では, それでは, じつは, または and あるいは, wa
+  is right too. へ is always he.
+- A word's meaning isn't shown while she's answering it.
+- `--words` replaces the built-in list for that run. Progress belongs to the signs, so every list
+  shares it.
+- A line of a list is skipped, with a notice, if its word has anything but the 75 signs (such as
+  katakana, ー or ぁ), or a small sign with no sound to change (as in あっ). A repeated word keeps its
+  first meaning. A list with no words is refused.
+- A damaged progress file is left alone, and the program won't start until it's mended or removed.
+- Only one drill at a time can use a progress folder.
+- If a save fails, the drill says so and goes on. It tries again at the next change, and on quitting.
