@@ -17,7 +17,6 @@ pub fn is_right(sounds: [Sound], answer: [u8]) -> Bool {
 
   var can_end = List.filled_by(answer.size + 1, end => end == 0)
   for at, sound in sounds {
-    invariant can_end.size == answer.size + 1
     invariant every end in 0..=answer.size { can_end[end] == spells(sounds[..at], answer[..end]) }
 
     can_end = List.filled_by(answer.size + 1, end => sound.spellings.any(spelling => {

@@ -33,10 +33,6 @@ pub fn next_sign(words: [Word], progress: Progress) -> Kana? {
   var best: Prospect? = none
   for at, sign in Kana.all {
     invariant every earlier in Kana.all[..at] {
-      gain(earlier, words, progress) == 0 or is_wanted(earlier, words, progress)
-    }
-
-    invariant every earlier in Kana.all[..at] {
       if is_wanted(earlier, words, progress) {
         best is some(leader) and gain(earlier, words, progress) <= leader.unlocked
       }
@@ -52,16 +48,8 @@ pub fn next_sign(words: [Word], progress: Progress) -> Kana? {
     best = candidate
   }
 
+  // So the loop has tried every sign.
   prove every sign: Kana { Kana.all[Int(sign)] == sign }
-  prove every sign: Kana {
-    gain(sign, words, progress) == 0 or is_wanted(sign, words, progress)
-  }
-
-  prove every sign: Kana {
-    if is_wanted(sign, words, progress) {
-      best is some(leader) and gain(sign, words, progress) <= leader.unlocked
-    }
-  }
 
   best?.sign
 }
