@@ -40,6 +40,8 @@ spec fn is_best(sign: Kana, words: [Word], progress: Progress) -> Bool {
 }
 
 pub fn Drill.new(take words: Words, take progress: Progress, seed: Int) -> Drill {
+  claim identical(result.progress, old progress)
+
   Drill.resume(Frozen.of(words), progress, [], random.new(seed))
 }
 
@@ -89,6 +91,8 @@ pub fn Drill.move_on(edit self) {
 
 // Offers the next sign now, for someone who already knows the ones so far.
 pub fn Drill.skip_ahead(edit self) {
+  claim identical(@progress, old @progress)
+
   if next_lesson(@words.value, @progress) is some(lesson) { @stage = :meeting(lesson) }
 }
 

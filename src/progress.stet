@@ -23,7 +23,11 @@ pub fn Progress.new() -> Progress { Progress {} }
 
 pub fn Progress.has_met(self, sign: Kana) -> Bool { @readings.has(sign) }
 
-pub fn Progress.can_read(self, word: Word) -> Bool { word.signs.all(sign => @has_met(sign)) }
+pub fn Progress.can_read(self, word: Word) -> Bool {
+  claim result == every sign in word.signs { @readings.has(sign) }
+
+  word.signs.all(sign => @has_met(sign))
+}
 
 pub fn Progress.introduce(edit self, sign: Kana) {
   claim every other: Kana {
@@ -58,6 +62,14 @@ pub fn Progress.record(edit self, marks: [Mark]) {
 
 // How many of the sign's latest readings were right in a row, up to `streak_to_learn`.
 pub fn Progress.streak(self, sign: Kana) -> Size {
+  claim if @readings.get(sign) is some(all) {
+    result <= min(streak_to_learn, all.size)
+      and (every at in all.size - result..all.size { all[at] is :right })
+      and (result == min(streak_to_learn, all.size) or all[all.size - result - 1] is not :right)
+  } else {
+    result == 0
+  }
+
   readings = @readings.get(sign) else return 0
   var streak = 0
   while streak < min(streak_to_learn, readings.size)
