@@ -1,3 +1,6 @@
+import ./reference { Entry }
+import ./word_list { built_in }
+
 // Each sound of the word, with its spellings.
 fn spelled(text: Str) -> Text {
   sounds = Word.parse(text).sounds()
@@ -62,4 +65,32 @@ test "a word's sounds use each sign once, and can all be spelled" (signs: List<K
   word = Word.parse(glyphs(signs)) catch _ { return }
   expect word.sounds().flat_map(sound => sound.signs) == signs
   expect word.sounds().all(sound => not sound.spellings.is_empty())
+}
+
+fn sounds_of(text: Str) -> List<Entry>? {
+  word = Word.parse(text) catch _ { return none }
+  word.sounds().map(sound => Entry { glyphs: glyphs(sound.signs), spellings: sound.spellings })
+}
+
+// No sound has more than three signs, and ん looks only one sign ahead.
+test "any one, two or three signs are read as the reference reads them, or refused if it can't" {
+  set_time_limit(120s)
+  endings = Kana.all.map(sign => "{sign}") + [""]
+  for first in Kana.all {
+    for second in endings {
+      for third in endings {
+        text = "{first}{second}{third}"
+        expect sounds_of(text) == reference.sounds_of(text)
+      }
+    }
+  }
+}
+
+test "the built-in words and the greetings are read as the reference reads them" {
+  for word in built_in.words { expect sounds_of("{word}") == reference.sounds_of("{word}") }
+  for greeting in reference.greetings {
+    for text in ["{greeting}", "{greeting}は", "は{greeting}"] {
+      expect sounds_of(text) == reference.sounds_of(text)
+    }
+  }
 }
