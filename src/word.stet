@@ -1,8 +1,18 @@
 // A word, and the sounds that its signs make together.
 import ./kana { Kana }
 
-// Every small sign in a Word has a neighbor that it can change.
 pub type Word { pub readonly signs: List<Kana>, pub readonly meaning: Text }
+  claim @signs.size > 0
+  claim every at in 0..@signs.size { is_well_placed(@signs, at) }
+
+// A small sign has a neighbor that it can change.
+spec fn is_well_placed(signs: [Kana], at: Int) -> Bool {
+  match signs.get(at) {
+    some(:small_tsu) => signs.get(at + 1) is some(next) and next.can_be_doubled()
+    some(sign) if sign.is_glide() => signs.get(at - 1) is some(lead) and lead.takes_glide()
+    else => true
+  }
+}
 
 // One sign, or two or three that are spelled together, as in きゃ and っちょ. The first spelling is
 // the usual one.
@@ -52,39 +62,99 @@ pub Word is Shown {
 
 pub fn glyphs(signs: [Kana]) -> Text { signs.map(sign => "{sign}").join("") }
 
+// Besides its own spellings, ん can be m before a sign that closes the lips, and は can be wa at
+// the end of a greeting.
+pub spec fn Word.can_spell(self, at: Size, letters: [u8]) -> Bool {
+  sign = @signs.get(at) else return false
+  (any spelling in sign.spellings { spelling.bytes == letters })
+    or (sign is :n and letters == "m" and @signs.get(at + 1) is some(next) and next.closes_lips())
+    or (sign is :ha and letters == "wa" and at == @signs.size - 1 and @ends_in_wa())
+}
+
+fn Word.ends_in_wa(self) -> Bool { words_ending_in_wa.has("{self}") }
+
 // The spellings of the sign at this place, when no small sign changes it.
 pub fn Word.spellings_at(self, at: Size) -> List<Text> {
+  require at < @signs.size
+  claim every letters: Text { result.has(letters) == @can_spell(at, letters.bytes) }
+
   sign = @signs[at]
   var spellings = sign.spellings.map(spelling => "{spelling}")
   next = @signs.get(at + 1)
   if sign is :n and next is some(following) and following.closes_lips() { spellings.push("m") }
-  if sign is :ha and next is none and words_ending_in_wa.has("{self}") { spellings.insert(0, "wa") }
+  if sign is :ha and next is none and @ends_in_wa() { spellings.insert(0, "wa") }
   spellings
 }
 
+// One large sign, which may have a small っ before it and a glide after it.
+spec fn is_one_sound(signs: [Kana]) -> Bool {
+  match signs {
+    [main] => not main.is_small()
+    [:small_tsu, main] => main.can_be_doubled()
+    [main, glide] | [:small_tsu, main, glide] => main.takes_glide() and glide.is_glide()
+    else => false
+  }
+}
+
+// The sound begins at this sign, and has the spellings that are listed for it there.
+spec fn Word.has_sound_at(self, start: Int, sound: Sound) -> Bool {
+  0 <= start < @signs.size
+    and is_one_sound(sound.signs)
+    and sound.spellings
+      == if sound.signs.size == 1 { @spellings_at(start) } else { joined_spellings(sound.signs) }
+}
+
 pub fn Word.sounds(self) -> List<Sound> {
+  claim terminates
+  claim never panics
+  claim result.flat_map(sound => sound.signs) == @signs
+  claim every at, sound in result {
+    @has_sound_at(result[..at].sum(earlier => earlier.signs.size), sound)
+  }
+
   var sounds = List<Sound>(), start = 0
   while start < @signs.size {
-    is_doubled = @signs[start] is :small_tsu
-    main = if is_doubled { start + 1 } else { start }
-    var spellings = @spellings_at(main), end = main + 1
-    if @signs.get(end) is some(glide) and glide.is_glide() {
-      spellings = @signs[main].combined_with(glide)
-      end += 1
+    invariant start == sounds.sum(sound => sound.signs.size)
+    invariant 0 <= start <= @signs.size
+    invariant start == @signs.size or not @signs[start].is_glide()
+    invariant sounds.flat_map(sound => sound.signs) == @signs[..start]
+    invariant every at, sound in sounds {
+      @has_sound_at(sounds[..at].sum(earlier => earlier.signs.size), sound)
     }
 
-    if is_doubled {
-      spellings = spellings.flat_map(spelling => doubled(spelling))
-    }
-
-    sounds.push(Sound { signs: copy @signs[start..end], spellings })
-    start = end
+    sound = @sound_at(start)
+    start += sound.signs.size
+    sounds.push(sound)
   }
 
   sounds
 }
 
+fn Word.sound_at(self, start: Size) -> Sound {
+  proved require start < @signs.size and not @signs[start].is_glide()
+  claim @has_sound_at(start, result)
+  claim result.signs.size > 0 and start + result.signs.size <= @signs.size
+  claim result.signs == @signs[start..start + result.signs.size]
+  claim if @signs.get(start + result.signs.size) is some(next) { not next.is_glide() }
+
+  main = if @signs[start] is :small_tsu { start + 1 } else { start }
+  end = if @signs.get(main + 1) is some(next) and next.is_glide() { main + 2 } else { main + 1 }
+  signs = @signs[start..end]
+  spellings = if signs.size == 1 { @spellings_at(start) } else { joined_spellings(signs) }
+  Sound { signs, spellings }
+}
+
 pub fn Word.usual_spelling(self) -> Text { @sounds().map(sound => sound.spellings[0]).join("") }
+
+// A combined or doubled sound is spelled the same wherever it stands.
+fn joined_spellings(signs: [Kana]) -> List<Text> {
+  match signs {
+    [:small_tsu, main] => main.spellings.flat_map(spelling => doubled(spelling))
+    [:small_tsu, main, glide] => main.combined_with(glide).flat_map(spelling => doubled(spelling))
+    [main, glide] => main.combined_with(glide)
+    else => panic("these signs aren't joined")
+  }
+}
 
 fn doubled(spelling: Str) -> List<Text> {
   kana.doubling_letters(spelling).map(letter => "{letter}{spelling}")
