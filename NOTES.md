@@ -27,7 +27,12 @@
 - Only a sign's last twelve readings are kept, so a mix-up is forgotten after that.
 - Taking one sign for another counts against the one that was shown. If they look alike, both get
   more practice.
-- Extra letters make an answer wrong, but count against no sign.
+- Extra letters make an answer wrong. One between two sounds counts against no sign, unless it turns
+  a neighbor into another sound, as "shito" does in ひと. One inside a sound may count against one
+  sign of that sound.
+- One `?` for a whole combined or doubled sound, as in "?u" for じゅう, counts against each of its signs.
+- A sign isn't blamed for suiting a neighbor that's misread, as っ does in "kisso" for きって, and ん
+  in "mimma" for みんな.
 - Capitals count as small letters, spaces are ignored, and Enter does nothing on an empty answer.
 - は is typed ha. At the end of こんにちは, こんばんは, では, それでは, じつは, または and あるいは, wa
   is right too. へ is always he.

@@ -122,7 +122,9 @@ pub fn Kana.can_be_doubled(self) -> Bool {
 }
 
 // ん sounds like m before such a sign.
-pub fn Kana.closes_lips(self) -> Bool { @spellings.any(spelling => spelling[0] is 'b' | 'p' | 'm') }
+pub fn Kana.closes_lips(self) -> Bool { @spellings.any(spelling => starts_with_lips(spelling)) }
+
+pub fn starts_with_lips(letters: Str) -> Bool { letters.get(0) is some('b' | 'p' | 'm') }
 
 // How a glide is spelled after these letters. Its y is already heard in sh, ch and j.
 pub fn Kana.endings_after(self, letters: Str) -> List<Text> {
@@ -142,7 +144,7 @@ pub fn Kana.combined_with(self, glide: Kana) -> List<Text> {
   @stems.flat_map(stem => glide.endings_after(stem).map(ending => "{stem}{ending}"))
 }
 
-fn is_vowel(letter: u8) -> Bool { letter is 'a' | 'i' | 'u' | 'e' | 'o' }
+pub fn is_vowel(letter: u8) -> Bool { letter is 'a' | 'i' | 'u' | 'e' | 'o' }
 
 // How a small っ is spelled before these letters.
 pub fn doubling_letters(letters: Str) -> List<Text> {

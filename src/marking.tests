@@ -51,6 +51,13 @@ test "a question mark stands for one sign" {
   expect divided("きゃく", "?yaku") == "き?- ゃya くku"
 }
 
+test "one question mark, or one plain sound, can stand for a whole combined sound" {
+  expect divided("じゅう", "?u") == "じ?- ゅ- うu"
+  expect divided("じゅう", "??") == "じ?- ゅ- う?-"
+  expect divided("しゅうまつ", "saumatsu") == "しsa>さ ゅ- うu まma つtsu"
+  expect divided("じゅう", "ju") == "じj ゅu う-"
+}
+
 test "a typo counts against its own sign" {
   expect divided("ねこ", "nwko") == "ねnw! こko"
   expect divided("ねこ", "enko") == "ねen! こko"
@@ -61,6 +68,13 @@ test "a typo counts against its own sign" {
 test "extra letters count against no sign" {
   expect divided("ねこ", "nekko") == "ねne +k こko"
   expect divided("ねこ", "nekoshi") == "ねne こko +shi"
+  expect divided("しゃしん", "shaashin") == "しsh ゃa +a しshi んn"
+}
+
+test "a stray letter doesn't change how a glide should be spelled" {
+  expect divided("ひゃく", "shyaku") == "ひsh>し ゃya くku"
+  expect divided("やひゅよば", "yshyuyoba") == "やys! ひh ゅyu よyo ばba"
+  expect divided("やひゅよば", "yshuyoba") == "やys! ひh ゅu! よyo ばba"
 }
 
 test "the two halves of a combined sound are marked apart" {
@@ -83,6 +97,7 @@ test "small and large signs are mistaken both ways" {
 
 test "a doubled consonant is marked apart from the sign that it doubles" {
   expect divided("きって", "kite") == "きki っ- てte"
+  expect divided("みっつ", "mitu") == "みmi っ- つtu"
   expect divided("きって", "kisso") == "きki っs てso>そ"
   expect divided("きって", "kitye") == "きki っt てye!"
   expect divided("きって", "kikte") == "きki っk! てte"
@@ -93,6 +108,7 @@ test "a doubled consonant is marked apart from the sign that it doubles" {
 test "other spellings are still right in a wrong answer" {
   expect divided("しんぶん", "simpunn") == "しsi んm ぶpu>ぷ んnn"
   expect divided("こんにちは", "konnisawa") == "こko んn にni ちsa>さ はwa"
+  expect divided("みんな", "mimma") == "みmi んm なma>ま"
 }
 
 fn blamed(pieces: [Piece]) -> List<Kana> {
@@ -148,7 +164,7 @@ test "one misread sound counts against that sign alone" {
   }
 }
 
-test "one wrong or missing letter counts against one sign at most, with three exceptions" {
+test "one wrong or missing letter counts against one sign at most, with two exceptions" {
   set_time_limit(120s)
   var against_more = Set<Text>()
   for word in built_in.words.filter(word => word.signs.any(sign => sign.is_small() or sign is :n)) {
@@ -161,7 +177,6 @@ test "one wrong or missing letter counts against one sign at most, with three ex
     }
   }
 
-  // The first two are just what missing both small signs gives. In the third, the slip turns the
-  // "ch" of まっちゃ into its other stem, which needs "ya".
-  expect against_more == Set.of(["hapiyou", "ropiyaku", "matcta"].map(typed => "{typed}"))
+  // These are just what missing both small signs gives.
+  expect against_more == Set.of(["hapiyou", "ropiyaku"].map(typed => "{typed}"))
 }

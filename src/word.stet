@@ -62,6 +62,11 @@ pub Word is Shown {
 
 pub fn glyphs(signs: [Kana]) -> Text { signs.map(sign => "{sign}").join("") }
 
+// Whether the sign at this place is part of the same sound as the one before it.
+pub fn Word.continues_sound(self, at: Size) -> Bool {
+  @signs.get(at - 1) == :small_tsu or (@signs.get(at) is some(sign) and sign.is_glide())
+}
+
 // Besides its own spellings, ん can be m before a sign that closes the lips, and は can be wa at
 // the end of a greeting.
 pub spec fn Word.can_spell(self, at: Size, letters: [u8]) -> Bool {
