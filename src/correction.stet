@@ -32,7 +32,7 @@ pub fn show(word: Word, pieces: [Piece], progress: Progress, screen_width: Int) 
 
   ui.text(word.meaning, style: muted, align: :center)
   ui.column(
-    () => for run in remarks(pieces, progress) {
+    () => for run in remarks(word, pieces, progress) {
       ui.text(run.text, style: run.style, align: :center)
     }
   )
@@ -106,11 +106,15 @@ fn Column.add(edit self, piece: Piece) {
   @typed.push(Run { text: if piece.letters.is_empty() { "·" } else { piece.letters }, style })
 }
 
-fn remarks(pieces: [Piece], progress: Progress) -> List<Run> {
-  var found = List<Run>()
-  for piece in pieces {
+fn remarks(word: Word, pieces: [Piece], progress: Progress) -> List<Run> {
+  var found = List<Run>(), is_unknown = false
+  for at, piece in pieces.filter(piece => piece.mark is not none) {
     mark = piece.mark else continue
-    opening = complaint(mark, piece.letters) else continue
+
+    // A ? also stands for the rest of its sound, if she typed nothing for that.
+    is_unknown = piece.letters == dont_know
+      or (is_unknown and piece.letters.is_empty() and word.continues_sound(at))
+    opening = if is_unknown { "" } else { complaint(mark, piece.letters) else continue }
     _ = found.push_unique(Run { text: "{opening}{explanation(mark.sign)}" })
     if mix_up_warning(mark, progress) is some(text) {
       _ = found.push_unique(Run { text, style: warning })
@@ -128,7 +132,7 @@ fn remarks(pieces: [Piece], progress: Progress) -> List<Run> {
 fn complaint(mark: Mark, letters: Str) -> Text? {
   match mark.reading {
     :right => none
-    :skipped => if letters == dont_know { "" } else { "You left out {mark.sign}. " }
+    :skipped => "You left out {mark.sign}. "
     :garbled => "You typed \"{letters}\" for {mark.sign}. "
     :mistaken_for(other) => "You read {mark.sign} as {other}. "
   }

@@ -75,6 +75,12 @@ test "a sign that she doesn't know is explained, once" {
   expect corrected("ももや", "??ya").ends_with("mo  mo  ya\nも is mo.")
 }
 
+test "one ? for a combined sound isn't told off for leaving a sign out" {
+  screen = corrected("じゅう", "?u")
+  expect screen.contains("じ is ji or zi.\nSmall ゅ joins") and not screen.contains("left out")
+  expect corrected("じゅう", "?").contains("You left out う.")
+}
+
 test "a mix-up that's repeated is counted" {
   var player = Player("いぬ", met: "いぬ")
   expect player.press("ime\r").contains("They look alike: ぬ ends in a small loop")
