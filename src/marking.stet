@@ -41,19 +41,107 @@ data Step { cost: Int, end: Size, is_leftover: Bool }
 // A piece that isn't marked yet.
 data Cut { letters: Text, is_leftover: Bool }
 
-// The pieces have all of the answer's letters in order, and one mark for each sign in order.
+pub spec fn marks_in(pieces: [Piece]) -> [Mark] { pieces.filter_map(piece => piece.mark) }
+
+// The letters that each sign was given.
+spec fn typed_in(pieces: [Piece]) -> [Text] {
+  pieces.filter(piece => piece.mark is not none).map(piece => piece.letters)
+}
+
+// Whether a sign's letters are a spelling of it, given the letters that its neighbors have.
+spec fn is_spelled_rightly(word: Word, at: Size, before: Str, letters: Str, after: Str) -> Bool {
+  sign = word.signs.get(at) else return false
+  (previous, next) = (word.signs.get(at - 1), word.signs.get(at + 1))
+  if letters == "" or letters == "?" { return false }
+
+  // っ doubles what she typed next, or else it's the consonant of a next sign that she got wrong.
+  if sign is :small_tsu and next is some(doubled) {
+    return doubling_letters(after).has(letters)
+      or (letters.size == 1
+        and (any spelling in doubled.spellings { spelling.starts_with(letters) })
+        and not any start in doubled.spellings + doubled.stems { after.starts_with(start) })
+  }
+
+  // A glide ends the stem that she typed, or any stem of the right sign if she typed none of those.
+  if sign.is_glide() and previous is some(lead) {
+    if any spelling in lead.spellings { before.ends_with(spelling) } { return false }
+    return sign.endings_after(before).has(letters) or any stem in lead.stems {
+      sign.endings_after(stem).has(letters)
+        and (before.ends_with(stem) or every other in lead.stems { not before.ends_with(other) })
+    }
+  }
+
+  // A stem is enough before a glide, or before a large や, ゆ or よ that she took for one.
+  if sign.stems.has(letters) and next is some(ending) {
+    if ending.is_glide() { return true }
+    if ending.glide() is some(glide)
+        and any end in glide.endings_after(letters) { after.starts_with(end) } {
+      return true
+    }
+  }
+
+  // The blame for that goes to the large sign.
+  if sign.glide() is some(glide) and previous is some(lead) {
+    if any stem in lead.stems {
+      before.ends_with(stem) and glide.endings_after(stem).has(letters)
+    } {
+      return false
+    }
+  }
+
+  word.can_spell(at, letters.bytes) or (sign is :n and letters == "m" and starts_with_lips(after))
+}
+
+spec fn is_read_rightly(word: Word, typed: [Text], at: Int) -> Bool {
+  if not 0 <= at < min(typed.size, word.signs.size) { return false }
+  after = typed[at + 1..].first_where(letters => not letters.is_empty()) else ""
+  is_spelled_rightly(word, at, typed.get(at - 1) else "", typed[at], after)
+}
+
+spec fn is_fair(mark: Mark, letters: Str) -> Bool {
+  (sign, is_credited) = (mark.sign, mark.reading is :right)
+  if letters == "" or letters == "?" { return not is_credited }
+  if sign.is_small() { return true }
+  if sign.spellings.has(letters) { return is_credited or sign is :ya | :yu | :yo }
+  not is_credited
+    or sign.stems.has(letters)
+    or (sign is :n and letters == "m")
+    or (sign is :ha and letters == "wa")
+}
+
 pub fn divide(word: Word, answer: Answer) -> List<Piece> {
-  claim every piece in result {
-    if piece.mark is some(mark) { word.signs.has(mark.sign) }
+  claim terminates
+
+  // No letter is lost, added or moved, and each sign gets one mark, in order.
+  claim result.flat_map(piece => piece.letters.bytes) == answer.bytes
+  claim marks_in(result).map(mark => mark.sign) == word.signs
+
+  // Wherever the answer is cut, a sign is marked right exactly when its letters spell it.
+  claim every at, mark in marks_in(result) {
+    (mark.reading is :right) == is_read_rightly(word, typed_in(result), at)
+  }
+
+  // No neighbor can bring blame on a sign that's spelled in full, unless it's や, ゆ or よ, or earn
+  // a sign credit for letters that aren't its own.
+  claim every at, mark in marks_in(result) {
+    typed_in(result).get(at) is some(letters) and is_fair(mark, letters)
   }
 
   cuts = cheapest_cuts(word, answer)
   typed = cuts.filter(cut => not cut.is_leftover).map(cut => cut.letters)
+  marks = mark_signs(word, typed)
   var pieces = List<Piece>(), at = 0
-  for cut in cuts {
+  for done, cut in cuts {
+    invariant at == cuts[..done].count(earlier => not earlier.is_leftover) and at <= word.signs.size
+    invariant typed_in(pieces)
+      == cuts[..done].filter(earlier => not earlier.is_leftover).map(earlier => earlier.letters)
+    invariant marks_in(pieces) == marks[..at]
+    invariant pieces.flat_map(piece => piece.letters.bytes)
+      == cuts[..done].flat_map(earlier => earlier.letters.bytes)
+
     var piece = Piece { letters: cut.letters, mark: none }
     if not cut.is_leftover {
-      piece.mark = Mark { sign: word.signs[at], reading: reading_at(word, typed, at) }
+      piece.mark = marks[at]
       at += 1
     }
 
@@ -65,17 +153,34 @@ pub fn divide(word: Word, answer: Answer) -> List<Piece> {
 
 // `typed` has each sign's letters. The search couldn't tell a neighbor's letters from leftovers, as
 // in "shyaku" for ひゃく, so its own readings aren't kept.
-fn reading_at(word: Word, typed: [Text], at: Size) -> Reading {
-  before = typed.get(at - 1) else ""
-  after = typed[at + 1..].first_where(letters => not letters.is_empty()) else ""
-  (reading, _) = Place { word, at, before, after }.judge(typed[at])
-  reading
+fn mark_signs(word: Word, typed: [Text]) -> List<Mark> {
+  require typed.size == word.signs.size
+  claim result.map(mark => mark.sign) == word.signs
+  claim every at, mark in result { (mark.reading is :right) == is_read_rightly(word, typed, at) }
+
+  var marks = List<Mark>()
+  for at, sign in word.signs {
+    before = typed.get(at - 1) else ""
+    after = typed[at + 1..].first_where(letters => not letters.is_empty()) else ""
+    (reading, _) = Place { word, at, before, after }.judge(typed[at])
+    marks.push(Mark { sign, reading })
+  }
+
+  marks
 }
 
 fn cheapest_cuts(word: Word, answer: Answer) -> List<Cut> {
+  claim result.flat_map(cut => cut.letters.bytes) == answer.bytes
+  claim result.count(cut => not cut.is_leftover) == word.signs.size
+
   steps = cheapest_steps(word, answer)
   var cuts = List<Cut>(), at = 0, start = 0
   while at < word.signs.size or start < answer.size {
+    invariant 0 <= at <= word.signs.size and 0 <= start <= answer.size
+    invariant cuts.flat_map(cut => cut.letters.bytes) == answer.bytes[..start]
+    invariant cuts.count(cut => not cut.is_leftover) == at
+    decreases word.signs.size - at + answer.size - start
+
     step = steps[at][start] else panic("there's a step until the signs and letters run out")
     cuts.push(Cut { letters: answer[start..step.end], is_leftover: step.is_leftover })
     if not step.is_leftover { at += 1 }
@@ -85,33 +190,51 @@ fn cheapest_cuts(word: Word, answer: Answer) -> List<Cut> {
   cuts
 }
 
+// A step uses up a sign or some letters, and no more than there are.
+spec fn moves_on(step: Step?, word: Word, answer: Answer, at: Int, start: Int) -> Bool {
+  taken = step else return true
+  start <= taken.end <= answer.size
+    and if taken.is_leftover { taken.end > start } else { at < word.signs.size }
+}
+
 // `result[at][start]` is the step for the signs from `at` and the letters from `start`. It's none
 // only when both have run out.
 fn cheapest_steps(word: Word, answer: Answer) -> List<List<Step?>> {
+  claim every at, row in result {
+    every start, step in row { moves_on(step, word, answer, at, start) }
+  }
+
   var steps = List.filled(word.signs.size + 1, List<Step?>.filled(answer.size + 1, none))
   for at in reverse 0..=word.signs.size {
     for start in reverse 0..=answer.size {
-      var choices = List<Step>()
-      for end in reverse start..=min(start + max_piece_size, answer.size) {
-        letters = answer[start..end]
-        if at < word.signs.size {
-          place = Place { word, at, before: answer[..start], after: answer[end..] }
-          (_, own_cost) = place.judge(letters)
-          cost = own_cost + (steps[at + 1][end]?.cost else 0)
-          choices.push(Step { cost, end, is_leftover: false })
-        }
-
-        if end > start {
-          cost = leftover_cost(letters, word.continues_sound(at)) + (steps[at][end]?.cost else 0)
-          choices.push(Step { cost, end, is_leftover: true })
-        }
-      }
-
-      steps[at][start] = choices.min_by(step => step.cost)
+      steps[at][start] = cheapest_step(word, answer, steps, at, start)
     }
   }
 
   steps
+}
+
+// `steps` already has the steps for every later sign and letter.
+fn cheapest_step(word: Word, answer: Answer, steps: [List<Step?>], at: Size, start: Size) -> Step? {
+  claim moves_on(result, word, answer, at, start)
+
+  var choices = List<Step>()
+  for end in reverse start..=min(start + max_piece_size, answer.size) {
+    letters = answer[start..end]
+    if at < word.signs.size {
+      place = Place { word, at, before: answer[..start], after: answer[end..] }
+      (_, own_cost) = place.judge(letters)
+      cost = own_cost + (steps[at + 1][end]?.cost else 0)
+      choices.push(Step { cost, end, is_leftover: false })
+    }
+
+    if end > start {
+      cost = leftover_cost(letters, word.continues_sound(at)) + (steps[at][end]?.cost else 0)
+      choices.push(Step { cost, end, is_leftover: true })
+    }
+  }
+
+  choices.min_by(step => step.cost)
 }
 
 fn leftover_cost(letters: Str, splits_sound: Bool) -> Int {
@@ -140,6 +263,8 @@ const candidates = Map.of(Kana.all.flat_map(sign => sign.spellings + sign.stems)
 type Place { word: read Word, at: Size, before: Str, after: Str }
 
 fn Place.judge(self, letters: Str) -> (Reading, Int) {
+  claim (result.0 is :right) == is_spelled_rightly(@word, @at, @before, letters, @after)
+
   if letters == dont_know { return (:skipped, cost_of_dont_know) }
   if letters.is_empty() {
     return (:skipped, if @is_easy_to_overlook() { cost_of_overlooking } else { cost_of_skipping })

@@ -1,5 +1,6 @@
 import sim
 import ./answer { is_right }
+import ./reference
 import ./word { glyphs }
 import ./word_list { built_in }
 
@@ -137,6 +138,26 @@ test "in every built-in word, a fault is found exactly when the answer is wrong"
       is_clean = divide(word, typed).all(piece => piece.mark?.reading == :right)
       expect is_clean == is_right(word.sounds(), typed)
     }
+  }
+}
+
+test "however it's cut, a combined or doubled sound is all right only in a listed spelling" {
+  set_time_limit(120s)
+  parts: List<Text> =
+    "a u o ya yu yo y k s sh shi t ch c n h f m r w g j z d b p".words().map(p => "{p}")
+  syllables = reference.entries
+    .filter(entry => entry.glyphs.char_count() == 1)
+    .flat_map(entry => entry.spellings)
+  for entry in reference.entries.filter(entry => entry.glyphs.char_count() > 1) {
+    word = Word.parse(entry.glyphs)
+    var cuts: List<List<Text>> = [[]]
+    for _ in word.signs {
+      choices = if word.signs.size == 2 { parts + syllables } else { parts }
+      cuts = cuts.flat_map(start => choices.map(letters => start + [letters]))
+    }
+
+    credited = cuts.filter(typed => mark_signs(word, typed).all(mark => mark.reading is :right))
+    expect Set.of(credited.map(typed => typed.join(""))) == Set.of(entry.spellings)
   }
 }
 
