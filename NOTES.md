@@ -25,6 +25,8 @@
 - Most words are chosen for a sign that needs work. The same word comes twice running only if it's
   the only one.
 - Only a sign's last twelve readings are kept, so a mix-up is forgotten after that.
+- A sign that's misread anywhere in a word starts its run of right readings again, even if it's read
+  right elsewhere in that word.
 - Taking one sign for another counts against the one that was shown. If they look alike, both get
   more practice.
 - Extra letters make an answer wrong. One between two sounds counts against no sign, unless it turns

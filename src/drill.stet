@@ -5,7 +5,7 @@ import ./kana { Kana }
 import ./marking { Answer, Mark, Piece, divide }
 import ./order { gain, next_sign }
 import ./practice
-import ./progress { Progress }
+import ./progress { Progress, streak_to_learn }
 import ./word { Word }
 
 const recent_words_kept = 8
@@ -53,6 +53,7 @@ fn Drill.resume(
   take rng: Rng,
 ) -> Drill {
   claim identical(result.progress, old progress)
+  claim result.stage is not :correcting(_, _)
 
   readable = words.value.filter(word => progress.can_read(word))
   is_due = practice.is_ready_for_more(readable, progress)
@@ -118,6 +119,25 @@ pub fn Drill.submit(edit self, typed: Answer) -> Bool {
     @stage is :correcting(_, shown) and every sign: Kana {
       is_blamed(sign, shown) or @progress.streak(sign) >= (old @progress).streak(sign)
     }
+  }
+
+  // Every answer counts. Each sign of the word gains for each time that it's there, unless it was
+  // misread, and then it starts again.
+  claim if old @stage is :reading(word) {
+    every sign: Kana {
+      @progress.streak(sign)
+        == if @stage is :correcting(_, shown) and is_blamed(sign, shown) {
+          0
+        } else {
+          min(streak_to_learn, (old @progress).streak(sign) + word.signs.count_of(sign))
+        }
+    }
+  }
+
+  // A wrong answer, and only a wrong one, brings a correction of that answer to that word.
+  claim result == (@stage is not :correcting(_, _))
+  claim if @stage is :correcting(word, shown) {
+    old @stage is :reading(asked) and asked == word and shown == divide(word, typed)
   }
 
   // No answer touches a sign that isn't in the word.

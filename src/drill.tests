@@ -66,6 +66,14 @@ test "a mistake is recorded against the sign that was misread, and no other" {
   expect drill.progress.readings.size == 2
 }
 
+test "a sign that's misread is set back, even if it's read right later in the word" {
+  var drill = drill_of("ももももも")
+  drill.move_on()
+  expect drill.submit("momomomomo") and drill.progress.has_learned(:mo)
+  expect not drill.submit("mamomomomo")
+  expect drill.progress.streak(:mo) == 0 and drill.progress.times_mistaken(:mo, :ma) == 1
+}
+
 test "skipping ahead offers the next sign, if there is one" {
   var drill = drill_of("あ ああ あああ ああああ あああああ い")
   drill.move_on()

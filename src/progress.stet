@@ -53,11 +53,68 @@ pub fn Progress.record(edit self, marks: [Mark]) {
     }
   }
 
-  for mark in marks {
-    edit readings = @readings[mark.sign]
-    readings.push(mark.reading)
-    if readings.size > readings_kept { _ = readings.remove(0) }
+  // Each right reading of such a sign counts, and a sign that was misread starts again.
+  claim every sign: Kana {
+    @streak(sign)
+      == if marks.all(mark => mark.sign != sign or mark.reading is :right) {
+        min(streak_to_learn, (old self).streak(sign) + marks.count(mark => mark.sign == sign))
+      } else {
+        0
+      }
   }
+
+  // Mistakes go last, or reading the second も of もも would make up for missing the first.
+  for at, mark in marks {
+    invariant every sign: Kana { @has_met(sign) == (old self).has_met(sign) }
+    invariant every sign: Kana {
+      if marks.all(other => other.sign != sign or other.reading is :right) {
+        @streak(sign) == min(
+          streak_to_learn,
+          (old self).streak(sign) + marks[..at].count(other => other.sign == sign),
+        )
+      }
+    }
+
+    if mark.reading is :right { @add_reading(mark) }
+  }
+
+  spec credited = self
+  for at, mark in marks {
+    invariant every sign: Kana { @has_met(sign) == (old self).has_met(sign) }
+    invariant every sign: Kana {
+      @streak(sign)
+        == if marks[..at].all(other => other.sign != sign or other.reading is :right) {
+          credited.streak(sign)
+        } else {
+          0
+        }
+    }
+
+    if mark.reading is not :right { @add_reading(mark) }
+  }
+}
+
+fn Progress.add_reading(edit self, mark: Mark) {
+  require @has_met(mark.sign)
+  claim @readings.get(mark.sign) is some(now)
+    and now == ((old @readings)[mark.sign] + [mark.reading]).last_items(readings_kept)
+  claim every sign: Kana {
+    sign == mark.sign or @readings.get(sign) == (old @readings).get(sign)
+  }
+
+  claim every sign: Kana {
+    sign == mark.sign or @streak(sign) == (old self).streak(sign)
+  }
+
+  claim @streak(mark.sign)
+    == if mark.reading is :right {
+      min(streak_to_learn, (old self).streak(mark.sign) + 1)
+    } else {
+      0
+    }
+
+  edit readings = @readings[mark.sign]
+  readings = readings.last_items(readings_kept - 1) + [mark.reading]
 }
 
 // How many of the sign's latest readings were right in a row, up to `streak_to_learn`.
