@@ -25,6 +25,10 @@ pub fn App.type_char(edit self, char: Char) {
 pub fn App.erase(edit self) { @typed = @typed.first_bytes(max(@typed.size - 1, 0)) }
 
 pub fn App.enter(edit self) {
+  claim if old @drill.stage is not :reading(_) or old @typed.is_empty() {
+    @drill.progress.keeps(old @drill.progress)
+  }
+
   :reading(word) = copy @drill.stage else {
     @just_read = none
     return @drill.move_on()

@@ -34,6 +34,15 @@ pub type Drill {
   // The sign on offer is new, and no other would unlock more words.
   claim if @stage is :meeting(lesson) { is_best(lesson.sign, @words.value, @progress) }
 
+  // No sign is ever forgotten, and only an answer changes the readings so far.
+  claim every method {
+    every sign: Kana {
+      if (old @progress).has_met(sign) { @progress.has_met(sign) }
+    }
+  }
+
+  claim every method except [submit] { @progress.keeps(old @progress) }
+
 spec fn is_best(sign: Kana, words: [Word], progress: Progress) -> Bool {
   not progress.has_met(sign)
     and every other: Kana { gain(other, words, progress) <= gain(sign, words, progress) }

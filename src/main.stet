@@ -28,12 +28,25 @@ const time_to_stop = 5s
 
 type Failure { message: LogLine }
 
+// The saved progress is replaced only by a drill that has locked the folder and then read it, and
+// nothing else writes a file.
+claim before storage.load(_) { storage.lock returned _ }
+claim before storage.save(_, _) { storage.load returned _ }
+claim never uses files except [files.read, storage.lock, storage.save]
+
 // `last_tried` is the progress as of the latest save, whether or not that worked.
 type State { app: App, last_tried: Progress, is_unsaved: Bool = false }
 
 // The view runs several times for each key, but this saves once for each change. The drill goes on
 // after a failure, and the next change tries again.
 fn autosave(folder: Path, edit state: State) {
+  claim identical(state.app.drill, old state.app.drill)
+  claim if old state.app.drill.progress == old state.last_tried {
+    identical(state, old state)
+  } else {
+    state.is_unsaved or any storage.save(_, saved) returned _ { saved == state.app.drill.progress }
+  }
+
   if state.app.drill.progress == state.last_tried { return }
   state.last_tried = state.app.drill.progress
   state.is_unsaved = false

@@ -29,7 +29,16 @@ pub fn Progress.can_read(self, word: Word) -> Bool {
   word.signs.all(sign => @has_met(sign))
 }
 
+// Every sign that she had met is still there, with the same readings.
+pub spec fn Progress.keeps(self, earlier: Progress) -> Bool {
+  every sign: Kana {
+    if earlier.readings.has(sign) { @readings.get(sign) == earlier.readings.get(sign) }
+  }
+}
+
 pub fn Progress.introduce(edit self, sign: Kana) {
+  claim @keeps(old self)
+  claim (old self).has_met(sign) or @streak(sign) == 0
   claim every other: Kana {
     @has_met(other) == (other == sign or (old self).has_met(other))
   }

@@ -23,8 +23,20 @@ pub fn file_in(folder: Path) -> Path { "{folder}/progress.json" }
 
 // A damaged file is a failure and not a fresh start, since the next save would erase it.
 pub fn load(folder: Path) -> Progress {
+  claim if succeeds {
+    io.read returned _ or io.read failed io.Error { reason: :missing, .. }
+  }
+
+  claim if succeeds { json.decode_saved<Progress> never failed }
+
   saved = io.read(file_in(folder)) catch io.Error { reason: :missing, .. } { return Progress.new() }
   json.decode_saved<Progress>(saved)
 }
 
-pub fn save(folder: Path, progress: Progress) { io.save(file_in(folder), json.encode(progress)) }
+pub fn save(folder: Path, progress: Progress) {
+  claim if succeeds {
+    any io.save(_, saved, _) returned _ { saved == json.encode(progress).bytes }
+  }
+
+  io.save(file_in(folder), json.encode(progress))
+}

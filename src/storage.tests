@@ -1,6 +1,9 @@
 // These tests run whole processes on a simulated machine.
 import extra/tui
-import server/scenarios { HostProcess, becomes_true, power_loss, run_command, start_command, wait }
+import server/scenarios {
+  HostProcess, becomes_true, power_loss, read_file, run_command, set_disk_fault, start_command,
+  wait, write_file,
+}
 import ./main
 
 fn screen(process: HostProcess) -> Text {
@@ -55,5 +58,53 @@ test "whatever fails during a save, the old progress or the new is there" with s
     _ = first.wait_for_exit(1m)
     shown = screen(start_drill())
     expect shown.contains("1 sign,") or shown.contains("2 signs,")
+  })
+}
+
+// Goes through the lessons for こ and ね, and stops at the word.
+fn start_on_one_word() -> HostProcess {
+  write_file("list.txt", "ねこ cat")
+  process = start_command("--data mine --words list.txt", has_terminal: true)
+  press(process, "", "Read Kana")
+  press(process, "\r\r", "Type how")
+  process
+}
+
+fn saved() -> Text { read_file("mine/progress.json") else "" }
+
+test "every answer that the screen has shown survives, and the next run adds to it" with scenarios {
+  scenarios.run(main.main, autostart: false, () => {
+    first = start_on_one_word()
+    press(first, "neko\r", "✓")
+    press(first, "reko\r", "you typed")
+    if each(false, true) { press(first, "\r", "Type how") }
+    if each(false, true) { power_loss() } else { first.signal(each(:kill, :term, :hup)) }
+    _ = first.wait_for_exit(1m)
+
+    press(start_on_one_word(), "ne?\r", "you typed")
+    expect saved()
+      == `{"readings":{"こ":["right","right","skipped"],`
+        + `"ね":["right",{"mistaken_for":"れ"},"right"]}}`
+  })
+}
+
+test "a save that failed is made good by the next answer, or on stopping" with scenarios {
+  scenarios.run(main.main, autostart: false, () => {
+    drill = start_on_one_word()
+    set_disk_fault(:full)
+    press(drill, "reko\r", "isn't saved")
+    expect saved() == `{"readings":{"こ":[],"ね":[]}}`
+
+    set_disk_fault(:ok)
+    match each("answer", "escape", "interrupt", "hang up") {
+      "answer" => press(drill, "\rneko\r", "✓")
+      "escape" => drill.type_text("\x1b")
+      "interrupt" => drill.type_text("\x03")
+      else => drill.signal(:hup)
+    }
+
+    wait(10s)
+    power_loss()
+    expect saved().contains(`"ね":[{"mistaken_for":"れ"}`)
   })
 }
