@@ -1,5 +1,5 @@
 // Whether an answer is right.
-import ./word { Sound }
+import ./word { Sound, Word }
 
 // The answer is one listed spelling of each sound, in order, and nothing more.
 pub spec fn spells(sounds: [Sound], answer: [u8]) -> Bool {
@@ -25,4 +25,18 @@ pub fn is_right(sounds: [Sound], answer: [u8]) -> Bool {
   }
 
   can_end[answer.size]
+}
+
+// No word is impossible: the spelling that a correction shows is a right answer.
+pub proof fn usual_spelling_is_right(word: Word) {
+  claim spells(word.sounds(), word.usual_spelling().bytes)
+
+  first_spellings_are_right(word.sounds())
+}
+
+proof fn first_spellings_are_right(sounds: [Sound]) {
+  require every sound in sounds { sound.spellings.size > 0 }
+  claim spells(sounds, sounds.flat_map(sound => sound.spellings[0].bytes))
+
+  if sounds.size > 0 { first_spellings_are_right(sounds[..sounds.size - 1]) }
 }

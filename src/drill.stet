@@ -31,8 +31,17 @@ pub type Drill {
     every sign in word.signs { @progress.readings.has(sign) }
   }
 
-  // The sign on offer is new, and no other would unlock more words.
+  // The sign on offer is new, some word needs it, and no other would unlock more words.
   claim if @stage is :meeting(lesson) { is_best(lesson.sign, @words.value, @progress) }
+
+  claim if @stage is :meeting(lesson) {
+    lesson.unlocked == gain(lesson.sign, @words.value, @progress)
+  }
+  claim @readable_count == @words.value.count(word => @progress.can_read(word))
+
+  // She isn't kept on words that she has mastered, while others are still out of reach.
+  claim if @stage is :reading(_) { not is_overdue(@words.value, @progress) }
+  claim every method { @words.value == old @words.value }
 
   // No sign is ever forgotten, and only an answer changes the readings so far.
   claim every method {
@@ -45,10 +54,21 @@ pub type Drill {
 
 spec fn is_best(sign: Kana, words: [Word], progress: Progress) -> Bool {
   not progress.has_met(sign)
+    and words.any(word => word.signs.has(sign))
     and every other: Kana { gain(other, words, progress) <= gain(sign, words, progress) }
 }
 
+// Some word can't be read yet, and she has learned every sign of those that can.
+spec fn is_overdue(words: [Word], progress: Progress) -> Bool {
+  (any word in words { not progress.can_read(word) }) and every word in words {
+    if progress.can_read(word) {
+      every sign in word.signs { progress.has_learned(sign) }
+    }
+  }
+}
+
 pub fn Drill.new(take words: Words, take progress: Progress, seed: Int) -> Drill {
+  claim never panics
   claim identical(result.progress, old progress)
 
   Drill.resume(Frozen.of(words), progress, [], random.new(seed))
@@ -77,6 +97,8 @@ fn Drill.resume(
 
 fn next_lesson(words: [Word], progress: Progress) -> Lesson? {
   claim if result is some(lesson) { is_best(lesson.sign, words, progress) }
+  claim if result is some(lesson) { lesson.unlocked == gain(lesson.sign, words, progress) }
+  claim (result is none) == words.all(word => progress.can_read(word))
 
   sign = try next_sign(words, progress)
   unlocked = words.filter(word => {
@@ -88,6 +110,8 @@ fn next_lesson(words: [Word], progress: Progress) -> Lesson? {
 
 // Leaves a lesson or a correction. A sign counts as introduced only once she has left its lesson.
 pub fn Drill.move_on(edit self) {
+  claim never panics
+  claim @stage is not :correcting(_, _)
   claim every sign: Kana {
     @progress.has_met(sign)
       == (old @progress.has_met(sign) or (old @stage is :meeting(lesson) and lesson.sign == sign))
@@ -101,6 +125,8 @@ pub fn Drill.move_on(edit self) {
 
 // Offers the next sign now, for someone who already knows the ones so far.
 pub fn Drill.skip_ahead(edit self) {
+  claim never panics
+  claim if @readable_count < @words.size { @stage is :meeting(_) }
   claim identical(@progress, old @progress)
 
   if next_lesson(@words.value, @progress) is some(lesson) { @stage = :meeting(lesson) }

@@ -141,6 +141,8 @@ pub fn Kana.endings_after(self, letters: Str) -> List<Text> {
 }
 
 pub fn Kana.combined_with(self, glide: Kana) -> List<Text> {
+  claim if @takes_glide() { result.size > 0 and result[0].starts_with(@stems[0]) }
+
   @stems.flat_map(stem => glide.endings_after(stem).map(ending => "{stem}{ending}"))
 }
 
@@ -149,6 +151,26 @@ pub fn is_vowel(letter: u8) -> Bool { letter is 'a' | 'i' | 'u' | 'e' | 'o' }
 // How a small っ is spelled before these letters.
 pub fn doubling_letters(letters: Str) -> List<Text> {
   if letters.starts_with("ch") { return ["t", "c"] }
-  first = letters.get(0) else return []
-  if first.is_letter() and not is_vowel(first) { ["{Char(first)}"] } else { [] }
+  if starts_with_consonant(letters) { ["{Char(letters[0])}"] } else { [] }
+}
+
+pub fn starts_with_consonant(letters: Str) -> Bool {
+  letters.get(0) is some(first) and first.is_letter() and not is_vowel(first)
+}
+
+// A large sign has a spelling, and there's a consonant to double wherever a っ can come.
+fn Kana.is_complete(self) -> Bool {
+  (@is_small() or @spellings.size > 0)
+    and (not @can_be_doubled() or starts_with_consonant(@spellings[0]))
+    and (not @takes_glide() or starts_with_consonant(@stems[0]))
+}
+
+// The build goes through the table, so that the proof needn't.
+const is_table_complete: Bool = Kana.all.all(sign => sign.is_complete())
+
+pub proof fn has_letters(sign: Kana) {
+  claim sign.is_complete()
+
+  prove is_table_complete
+  prove Kana.all[Int(sign)] == sign
 }

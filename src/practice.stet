@@ -10,6 +10,12 @@ const min_words = 5
 // A new sign is due when the newest one is learned, and each of the others was right when she last
 // read it. Asking for all of them to be learned at once would stall anyone who makes typos.
 pub fn is_ready_for_more(readable: [Word], progress: Progress) -> Bool {
+  claim if every word in readable {
+    every sign in word.signs { progress.has_learned(sign) }
+  } {
+    result
+  }
+
   readable.size < min_words or holding_back(signs_in(readable, progress), progress).is_empty()
 }
 

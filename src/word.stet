@@ -113,6 +113,7 @@ pub fn Word.sounds(self) -> List<Sound> {
   claim terminates
   claim never panics
   claim result.flat_map(sound => sound.signs) == @signs
+  claim every sound in result { sound.spellings.size > 0 }
   claim every at, sound in result {
     @has_sound_at(result[..at].sum(earlier => earlier.signs.size), sound)
   }
@@ -138,6 +139,7 @@ pub fn Word.sounds(self) -> List<Sound> {
 fn Word.sound_at(self, start: Size) -> Sound {
   proved require start < @signs.size and not @signs[start].is_glide()
   claim @has_sound_at(start, result)
+  claim result.spellings.size > 0
   claim result.signs.size > 0 and start + result.signs.size <= @signs.size
   claim result.signs == @signs[start..start + result.signs.size]
   claim if @signs.get(start + result.signs.size) is some(next) { not next.is_glide() }
@@ -145,14 +147,24 @@ fn Word.sound_at(self, start: Size) -> Sound {
   main = if @signs[start] is :small_tsu { start + 1 } else { start }
   end = if @signs.get(main + 1) is some(next) and next.is_glide() { main + 2 } else { main + 1 }
   signs = @signs[start..end]
+  proof kana.has_letters(@signs[main])
   spellings = if signs.size == 1 { @spellings_at(start) } else { joined_spellings(signs) }
   Sound { signs, spellings }
 }
 
-pub fn Word.usual_spelling(self) -> Text { @sounds().map(sound => sound.spellings[0]).join("") }
+pub fn Word.usual_spelling(self) -> Text {
+  claim never panics
+  claim result.bytes == @sounds().flat_map(sound => sound.spellings[0].bytes)
+
+  @sounds().map(sound => sound.spellings[0]).join("")
+}
 
 // A combined or doubled sound is spelled the same wherever it stands.
 fn joined_spellings(signs: [Kana]) -> List<Text> {
+  require signs.size > 1
+  claim if is_one_sound(signs) { result.size > 0 }
+
+  proof kana.has_letters(signs[1])
   match signs {
     [:small_tsu, main] => main.spellings.flat_map(spelling => doubled(spelling))
     [:small_tsu, main, glide] => main.combined_with(glide).flat_map(spelling => doubled(spelling))
@@ -162,5 +174,7 @@ fn joined_spellings(signs: [Kana]) -> List<Text> {
 }
 
 fn doubled(spelling: Str) -> List<Text> {
+  claim if kana.starts_with_consonant(spelling) { result.size > 0 }
+
   kana.doubling_letters(spelling).map(letter => "{letter}{spelling}")
 }
