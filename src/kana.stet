@@ -172,5 +172,4 @@ pub proof fn has_letters(sign: Kana) {
   claim sign.is_complete()
 
   prove is_table_complete
-  prove Kana.all[Int(sign)] == sign
 }

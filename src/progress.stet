@@ -73,23 +73,14 @@ pub fn Progress.record(edit self, marks: [Mark]) {
   }
 
   // Mistakes go last, or reading the second も of もも would make up for missing the first.
-  for at, mark in marks {
+  for mark in marks {
     invariant every sign: Kana { @has_met(sign) == (old self).has_met(sign) }
-    invariant every sign: Kana {
-      if marks.all(other => other.sign != sign or other.reading is :right) {
-        @streak(sign) == min(
-          streak_to_learn,
-          (old self).streak(sign) + marks[..at].count(other => other.sign == sign),
-        )
-      }
-    }
 
     if mark.reading is :right { @add_reading(mark) }
   }
 
   spec credited = self
   for at, mark in marks {
-    invariant every sign: Kana { @has_met(sign) == (old self).has_met(sign) }
     invariant every sign: Kana {
       @streak(sign)
         == if marks[..at].all(other => other.sign != sign or other.reading is :right) {

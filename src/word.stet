@@ -121,12 +121,7 @@ pub fn Word.sounds(self) -> List<Sound> {
   var sounds = List<Sound>(), start = 0
   while start < @signs.size {
     invariant start == sounds.sum(sound => sound.signs.size)
-    invariant 0 <= start <= @signs.size
     invariant start == @signs.size or not @signs[start].is_glide()
-    invariant sounds.flat_map(sound => sound.signs) == @signs[..start]
-    invariant every at, sound in sounds {
-      @has_sound_at(sounds[..at].sum(earlier => earlier.signs.size), sound)
-    }
 
     sound = @sound_at(start)
     start += sound.signs.size
@@ -147,7 +142,6 @@ fn Word.sound_at(self, start: Size) -> Sound {
   main = if @signs[start] is :small_tsu { start + 1 } else { start }
   end = if @signs.get(main + 1) is some(next) and next.is_glide() { main + 2 } else { main + 1 }
   signs = @signs[start..end]
-  proof kana.has_letters(@signs[main])
   spellings = if signs.size == 1 { @spellings_at(start) } else { joined_spellings(signs) }
   Sound { signs, spellings }
 }
