@@ -33,6 +33,7 @@
   a neighbor into another sound, as "shito" does in ひと. One inside a sound may count against one
   sign of that sound.
 - One `?` for a whole combined or doubled sound, as in "?u" for じゅう, counts against each of its signs.
+- Joining a large や, ゆ or よ to the sign before it, as in "byo" for びよ, counts against the large sign.
 - A sign isn't blamed for suiting a neighbor that's misread, as っ does in "kisso" for きって, and ん
   in "mimma" for みんな.
 - Capitals count as small letters, spaces are ignored, and Enter does nothing on an empty answer.

@@ -2,6 +2,7 @@
 //
 // These tests make slips in right answers, so they know which signs each one touched without asking
 // the program. Some answers can come from several slips, and then any of those may be blamed.
+import random
 import ./kana { Kana }
 import ./lookalikes { are_alike }
 import ./marking { Piece, divide }
@@ -183,7 +184,8 @@ fn stray_letters(word: Word) -> List<Slip> {
   slips
 }
 
-// The positions of the signs that a wrong answer counts against.
+// The positions of the signs that a wrong answer counts against. This also checks what has to hold
+// of every correction.
 fn blamed(word: Word, typed: Str) -> List<Int> {
   pieces = divide(word, typed)
   expect pieces.any(piece => piece.mark?.reading != :right)
@@ -201,8 +203,9 @@ fn expect_right_sounds_to_pass(word: Word, marked: [Piece]) {
     own = marked[first..first + sound.glyphs.char_count()]
     letters = own.map(piece => piece.letters).join("")
     is_joined = "やゆよ".contains(sound.glyphs) and first > 0 and reference.entries.any(entry => {
-      entry.glyphs.starts_with("{word.signs[first - 1]}")
-        and entry.spellings.has(marked[first - 1].letters + letters)
+      entry.glyphs.char_count() == 2
+        and entry.glyphs.starts_with("{word.signs[first - 1]}")
+        and entry.spellings.any(joined => (marked[first - 1].letters + letters).ends_with(joined))
     })
 
     if sound.spellings.has(letters) and not is_joined {
@@ -301,4 +304,22 @@ test "a combined or doubled sound that's read as any other leaves the other soun
 test "a stray letter blames no sign, unless it's inside a sound or turns one into another" {
   set_time_limit(5m)
   expect misjudged(:at_most, stray_letters, word => replaced_signs(word, other_readings)) == []
+}
+
+test "however badly an answer is mangled, it shows a fault, and no right sound is blamed" {
+  set_time_limit(5m)
+  keys = "aiueoaiueokstnhymcjzbp'?x"
+  var rng = random.new(1)
+  for word in sample_words() {
+    right = answers(word.signs)
+    for _ in 0..5 {
+      var typed = copy right[rng.below(right.size)]
+      for _ in 0..8 {
+        cut = rng.below(typed.size + 1)
+        rest = typed[min(cut + rng.below(3), typed.size)..]
+        typed = "{typed[..cut]}{Char(keys[rng.below(keys.size)])}{rest}"
+        if not right.has(typed) { _ = blamed(word, typed) }
+      }
+    }
+  }
 }

@@ -41,7 +41,7 @@ data Step { cost: Int, end: Size, is_leftover: Bool }
 // A piece that isn't marked yet.
 data Cut { letters: Text, is_leftover: Bool }
 
-pub spec fn marks_in(pieces: [Piece]) -> [Mark] { pieces.filter_map(piece => piece.mark) }
+spec fn marks_in(pieces: [Piece]) -> [Mark] { pieces.filter_map(piece => piece.mark) }
 
 // The letters that each sign was given.
 spec fn typed_in(pieces: [Piece]) -> [Text] {
@@ -89,12 +89,13 @@ spec fn is_spelled_rightly(word: Word, at: Size, before: Str, letters: Str, afte
     }
   }
 
-  word.can_spell(at, letters.bytes) or (sign is :n and letters == "m" and starts_with_lips(after))
+  suits_m = starts_with_lips(after) and after.get(1) is not some('b' | 'p' | 'm')
+  word.can_spell(at, letters.bytes) or (sign is :n and letters == "m" and suits_m)
 }
 
 spec fn is_read_rightly(word: Word, typed: [Text], at: Int) -> Bool {
   if not 0 <= at < min(typed.size, word.signs.size) { return false }
-  after = typed[at + 1..].first_where(letters => not letters.is_empty()) else ""
+  after = typed_after(typed, at)
   is_spelled_rightly(word, at, typed.get(at - 1) else "", typed[at], after)
 }
 
@@ -161,12 +162,19 @@ fn mark_signs(word: Word, typed: [Text]) -> List<Mark> {
   var marks = List<Mark>()
   for at, sign in word.signs {
     before = typed.get(at - 1) else ""
-    after = typed[at + 1..].first_where(letters => not letters.is_empty()) else ""
+    after = typed_after(typed, at)
     (reading, _) = Place { word, at, before, after }.judge(typed[at])
     marks.push(Mark { sign, reading })
   }
 
   marks
+}
+
+fn typed_after(typed: [Text], at: Size) -> Text {
+  require at < typed.size
+  claim result.bytes == typed[at + 1..].flat_map(letters => letters.bytes)
+
+  typed[at + 1..].join("")
 }
 
 fn cheapest_cuts(word: Word, answer: Answer) -> List<Cut> {
@@ -312,8 +320,7 @@ fn Place.fits(self, sign: Kana, letters: Str) -> Bool {
   shown = @word.signs[@at]
   if shown.takes_glide() and sign.stems.has(letters) and @is_next_joined(letters) { return true }
   if sign == shown {
-    // If she misreads the next sign, as in "mimma" for みんな, that's no fault of ん.
-    if sign is :n and letters == "m" and starts_with_lips(@after) { return true }
+    if sign is :n and letters == "m" and @is_next_read_with_lips() { return true }
     return @word.spellings_at(@at).has(letters) and not @is_joined(letters)
   }
 
@@ -344,6 +351,12 @@ fn Place.fits_doubling(self, letters: Str) -> Bool {
   letters.size == 1
     and next.spellings.any(spelling => spelling.starts_with(letters))
     and not (next.spellings + next.stems).any(spelling => @after.starts_with(spelling))
+}
+
+// If she misreads the next sign, as in "mimma" for みんな, that's no fault of ん. But m isn't
+// listed before a doubled consonant or another ん, so it can't be right there.
+fn Place.is_next_read_with_lips(self) -> Bool {
+  starts_with_lips(@after) and @after.get(1) is not some('b' | 'p' | 'm')
 }
 
 // Whether the next sign is small, or is a large one that she joins to this stem as if it were.

@@ -141,6 +141,16 @@ test "in every built-in word, a fault is found exactly when the answer is wrong"
   }
 }
 
+test "an m for ん shows a fault exactly when it makes the answer wrong, whatever sound follows" {
+  (start, typed) = each(("ん", "m"), ("んん", "mm"), ("んん", "mn"))
+  for entry in reference.entries {
+    (text, attempt) = ("{start}{entry.glyphs}", "{typed}{entry.spellings[0]}")
+    answers = reference.answers_for(reference.sounds_of(text) else panic("it's not a word"))
+    is_clean = divide(Word.parse(text), attempt).all(piece => piece.mark?.reading == :right)
+    expect is_clean == answers.has(attempt)
+  }
+}
+
 test "however it's cut, a combined or doubled sound is all right only in a listed spelling" {
   set_time_limit(120s)
   parts: List<Text> =
@@ -162,6 +172,7 @@ test "however it's cut, a combined or doubled sound is all right only in a liste
 }
 
 // This doesn't use the costs. It misreads one sound in every way, and knows which that was.
+// blame.tests has the combined and doubled sounds.
 test "one misread sound counts against that sign alone" {
   set_time_limit(120s)
   for word in built_in.words {
