@@ -17,7 +17,9 @@ fn is_asked_every_word(words: List<Word>, progress: Progress, seed: Int, max_tur
     }
 
     answers = reference.answers_for(reference.sounds_of("{word}") else panic("it's not a word"))
-    for key in answers[turn % answers.size].chars { app.type_char(key) }
+    answer = answers[turn % answers.size]
+    for key in answer.chars { app.type_char(key) }
+    expect app.typed == answer
     app.enter()
     expect app.just_read == word
 

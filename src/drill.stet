@@ -34,10 +34,11 @@ pub type Drill {
   // The sign on offer is new, some word needs it, and no other would unlock more words.
   claim if @stage is :meeting(lesson) { is_best(lesson.sign, @words.value, @progress) }
 
+  // The counts that she's shown are true.
+  claim @readable_count == @words.value.count(word => @progress.can_read(word))
   claim if @stage is :meeting(lesson) {
     lesson.unlocked == gain(lesson.sign, @words.value, @progress)
   }
-  claim @readable_count == @words.value.count(word => @progress.can_read(word))
 
   // She isn't kept on words that she has mastered, while others are still out of reach.
   claim if @stage is :reading(_) { not is_overdue(@words.value, @progress) }
@@ -51,6 +52,13 @@ pub type Drill {
   }
 
   claim every method except [submit] { @progress.keeps(old @progress) }
+
+  // Only leaving a lesson introduces a sign.
+  claim every method except [move_on] {
+    every sign: Kana {
+      if @progress.has_met(sign) { (old @progress).has_met(sign) }
+    }
+  }
 
 spec fn is_best(sign: Kana, words: [Word], progress: Progress) -> Bool {
   not progress.has_met(sign)
@@ -68,6 +76,7 @@ spec fn is_overdue(words: [Word], progress: Progress) -> Bool {
 }
 
 pub fn Drill.new(take words: Words, take progress: Progress, seed: Int) -> Drill {
+  claim terminates
   claim never panics
   claim identical(result.progress, old progress)
 
@@ -110,6 +119,7 @@ fn next_lesson(words: [Word], progress: Progress) -> Lesson? {
 
 // Leaves a lesson or a correction. A sign counts as introduced only once she has left its lesson.
 pub fn Drill.move_on(edit self) {
+  claim terminates
   claim never panics
   claim @stage is not :correcting(_, _)
   claim every sign: Kana {
