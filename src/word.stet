@@ -121,6 +121,8 @@ pub fn Word.sounds(self) -> List<Sound> {
   var sounds = List<Sound>(), start = 0
   while start < @signs.size {
     invariant start == sounds.sum(sound => sound.signs.size)
+
+    // Each sound takes its own glide, so none begins with one.
     invariant start == @signs.size or not @signs[start].is_glide()
 
     sound = @sound_at(start)
