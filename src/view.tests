@@ -71,6 +71,20 @@ test "a word that's wider than the screen still shows its mistake" {
   expect not screen.contains("…")
 }
 
+test "a dictionary's long meanings don't push out the new sign, or the right answer" {
+  meaning = "(n) one sense of many; ".repeat(100)
+  card = Player("あ {meaning}\nあお blue", met: "お").press("")
+  expect card.contains("│  あ  │") and card.contains("separate tick") and card.contains("あお blue")
+
+  screen = Player("ねこ {meaning}", met: "ねこ").press("reko\r")
+  expect screen.contains("it reads   ne  ko") and screen.contains("ね ends in a loop")
+}
+
+test "with a large font, a correction still shows the right answer" {
+  screen = Player("さかな fish", met: "さかな", size: (60, 15)).press("chigata\r")
+  expect screen.contains("it reads   sa   ka  na")
+}
+
 test "a sign that she doesn't know is explained, once" {
   expect corrected("ももや", "??ya").ends_with("mo  mo  ya\nも is mo.")
 }
