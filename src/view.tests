@@ -85,6 +85,43 @@ test "with a large font, a correction still shows the right answer" {
   expect screen.contains("it reads   sa   ka  na")
 }
 
+// Where a line wraps makes no difference to this.
+fn has_text(screen: Str, text: Str) -> Bool {
+  screen.words().list().join("").contains(text.words().list().join(""))
+}
+
+data Room { columns: Int where 40 <= it <= 100, rows: Int where 12 <= it <= 30 }
+
+test "however crowded a lesson is, it shows its sign and all of its spellings" (
+  room: Room,
+  senses: u8,
+) {
+  meaning = "a sense; ".repeat(senses)
+  for sign in Kana.all {
+    example = word_list.built_in.words.first_where(word => word.signs.has(sign))
+      else panic("every sign has a word")
+    met = word.glyphs(Kana.all.filter(other => other != sign))
+    screen = Player("{example} {meaning}", met, (room.columns, room.rows)).press("")
+    expect screen.contains("│  {sign}  │") and has_text(screen, lesson.explanation(sign))
+  }
+}
+
+test "however crowded the screen is, it shows the word, her answer and then the right one" (
+  room: Room,
+  senses: u8,
+  pick: u16,
+) {
+  asked = word_list.built_in.words[pick % word_list.built_in.words.size]
+  meaning = "a sense; ".repeat(senses)
+  var player = Player("{asked} {meaning}", "{asked}", (room.columns, room.rows))
+  typed = "?".repeat(asked.signs.size)
+  expect has_text(player.press(typed), "{asked}{typed}_")
+
+  screen = player.press("\r")
+  spelled = screen.lines().filter_map(line => line.trim().strip_prefix("it reads")).join("")
+  expect has_text(spelled, asked.usual_spelling())
+}
+
 test "a sign that she doesn't know is explained, once" {
   expect corrected("ももや", "??ya").ends_with("mo  mo  ya\nも is mo.")
 }
