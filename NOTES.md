@@ -40,6 +40,9 @@
 - は is typed ha. At the end of こんにちは, こんばんは, では, それでは, じつは, または and あるいは, wa
   is right too. へ is always he.
 - A word's meaning isn't shown while she's answering it.
+- A long meaning is cut short. So are tips, examples and remarks if there's no room for them. From 40
+  columns by 12 rows up, a new sign's spellings and a built-in word's right answer aren't, unless a
+  notice takes their room.
 - `--words` replaces the built-in list for that run. Progress belongs to the signs, so every list
   shares it.
 - A line of a list is skipped, with a notice, if its word has anything but the 75 signs (such as

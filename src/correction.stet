@@ -30,7 +30,7 @@ pub fn show(word: Word, pieces: [Piece], progress: Progress, screen_width: Int) 
     if row.any(column => column.has_mistake) { show_row(row) }
   }
 
-  ui.text(word.meaning, style: muted, align: :center)
+  ui.label(word.meaning, style: muted, align: :center)
   ui.column(
     () => for run in remarks(word, pieces, progress) {
       ui.text(run.text, style: run.style, align: :center)
@@ -60,8 +60,10 @@ fn wrap(all: [Column], screen_width: Int) -> List<List<Column>> {
   rows + [row]
 }
 
+// Its height is fixed, so that a short screen cuts the remarks and not the right answer.
 fn show_row(row: [Column]) {
   ui.column(
+    height: :fixed(3),
     () => for line in 0..3 {
       runs = row.flat_map(column => {
         cell = column.lines()[line]
@@ -69,7 +71,7 @@ fn show_row(row: [Column]) {
       })
 
       ui.styled_text(runs, wraps: false, align: :center)
-    }
+    },
   )
 }
 

@@ -7,25 +7,30 @@ import ./lookalikes
 import ./progress { Progress }
 import ./styles { accent, good, muted, warning }
 
-pub fn show(lesson: Lesson, progress: Progress) {
+// A dictionary's meaning can run to many lines.
+const max_meaning_width = 30
+
+// If the card doesn't fit, the parts without a fixed height are cut short.
+pub fn show(lesson: Lesson, progress: Progress, screen_width: Size) {
   sign = lesson.sign
   ui.label("New sign", style: muted, align: :center)
   ui.column(
+    height: :fixed(3),
     () => for line in ["╭──────╮", "│  {sign}  │", "╰──────╯"] {
       ui.label(line, style: accent, align: :center)
-    }
+    },
   )
-  ui.column(() => {
-    ui.text(explanation(sign), align: :center)
-    for tip in tips(sign, progress) { ui.text(tip, style: warning, align: :center) }
-  })
 
+  rows = tui.wrap([Run { text: explanation(sign) }], screen_width)
+  ui.column(height: :fixed(rows.size), () => ui.text(explanation(sign), align: :center))
   ui.column(() => {
+    for tip in tips(sign, progress) { ui.text(tip, style: warning, align: :center) }
     ui.text(reward(lesson), style: good, align: :center)
     var runs = List<Run>()
     for word in lesson.examples {
       gap = if runs.is_empty() { "" } else { "   " }
-      runs.extend([Run { text: "{gap}{word} " }, Run { text: word.meaning, style: muted }])
+      meaning = tui.truncate(word.meaning, max_meaning_width)
+      runs.extend([Run { text: "{gap}{word} " }, Run { text: meaning, style: muted }])
     }
 
     ui.styled_text(runs, align: :center)

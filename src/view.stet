@@ -8,14 +8,19 @@ import ./lesson
 import ./styles { accent, good, muted, strong, warning }
 import ./word { Word }
 
+// With fewer rows than this, a card can't spare any for blank lines.
+const min_height_for_gaps = 18
+const max_notice_height = 3
+
 // This runs several times for each key, so it changes the state only inside a handler.
 pub fn show(edit app: App) {
   handle_keys(edit app)
   ui.column(height: :fill, padding: (2, 0), () => {
     header(app)
-    ui.with_size((width, _) => {
+    ui.with_size((width, height) => {
       ui.spacer()
-      ui.column(gap: 1, () => if app.is_chart_open {
+      gap = if height < min_height_for_gaps { 0 } else { 1 }
+      ui.column(gap: gap, () => if app.is_chart_open {
         chart.show(app.drill.progress)
       } else {
         stage(app, width)
@@ -24,7 +29,10 @@ pub fn show(edit app: App) {
       ui.spacer()
     })
 
-    if not app.notice.is_empty() { ui.text(app.notice, style: warning) }
+    if not app.notice.is_empty() {
+      ui.column(height: :at_most(max_notice_height), () => ui.text(app.notice, style: warning))
+    }
+
     ui.key_help()
   })
 }
@@ -66,7 +74,7 @@ fn header(app: App) {
 fn stage(app: App, width: Int) {
   if app.just_read is some(word) { praise(word) } else { ui.label("") }
   match app.drill.stage {
-    :meeting(offer) => lesson.show(offer, app.drill.progress)
+    :meeting(offer) => lesson.show(offer, app.drill.progress, width)
     :reading(word) => question(word, app.typed)
     :correcting(word, pieces) => correction.show(word, pieces, app.drill.progress, width)
   }

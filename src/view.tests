@@ -85,6 +85,13 @@ test "with a large font, a correction still shows the right answer" {
   expect screen.contains("it reads   sa   ka  na")
 }
 
+test "a long notice leaves room for the first lesson" {
+  var player = Player("ねこ", size: (40, 12))
+  player.app.notice = word_list.parse("ア\nイ\nウ").describe_skipped()
+  screen = player.press("")
+  expect screen.contains("こ is ko.") and screen.contains("Skipped 3 lines.")
+}
+
 // Where a line wraps makes no difference to this.
 fn has_text(screen: Str, text: Str) -> Bool {
   screen.words().list().join("").contains(text.words().list().join(""))
