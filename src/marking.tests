@@ -66,6 +66,12 @@ test "a typo counts against its own sign" {
   expect divided("ほんや", "homya") == "ほho んm! やya"
 }
 
+test "two letters of a sign that are swapped count against that sign" {
+  expect divided("だいがく", "adigaku") == "だad! いi がga くku"
+  expect divided("いしゃ", "ihsa") == "いi しhs! ゃa"
+  expect divided("すっぱい", "supapi") == "すsu っp ぱap! いi"
+}
+
 test "extra letters count against no sign" {
   expect divided("ねこ", "nekko") == "ねne +k こko"
   expect divided("ねこ", "nekoshi") == "ねne こko +shi"
