@@ -184,6 +184,23 @@ fn stray_letters(word: Word) -> List<Slip> {
   slips
 }
 
+// Two letters of one sign come out in the wrong order.
+fn swapped_letters(word: Word) -> List<Slip> {
+  var slips = List<Slip>()
+  for parts in answers_by_sign(word) {
+    for at, part in parts {
+      for second in 1..part.size {
+        var letters = copy part.bytes
+        letters.swap(second - 1, second)
+        typed = "{parts[..at].join("")}{letters.utf8_lossy()}{parts[at + 1..].join("")}"
+        slips.push(Slip { typed, touched: [at] })
+      }
+    }
+  }
+
+  slips
+}
+
 // The positions of the signs that a wrong answer counts against. This also checks what has to hold
 // of every correction.
 fn blamed(word: Word, typed: Str) -> List<Int> {
@@ -304,6 +321,20 @@ test "a combined or doubled sound that's read as any other leaves the other soun
 test "a stray letter blames no sign, unless it's inside a sound or turns one into another" {
   set_time_limit(5m)
   expect misjudged(:at_most, stray_letters, word => replaced_signs(word, other_readings)) == []
+}
+
+test "swapping two letters of a sign leaves the other signs alone" {
+  set_time_limit(5m)
+  found = misjudged(:at_most, swapped_letters, word => replaced_signs(word, other_readings))
+
+  // A glide or a large や is judged by the letters just before it, so it suffers if the swap leaves
+  // a stem there. "hsa" for しゃ ends like "sa", which lacks the y of sya, and "ihyo" for ひよ ends
+  // like ひょ.
+  expect found.filter(typed => not ["hsa", "hsu", "hso"].any(end => typed.contains(end))) == [
+    "ibyouin", "ibyouin'", "ibyouinn", "ihyoko", "oimyage", "suikyaki", "yabibyoba", "yadidyoba",
+    "yagigyoba", "yahihyoba", "yajijyoba", "yakikyoba", "yamimyoba", "yaninyoba", "yapipyoba",
+    "yariryoba", "yasisyoba", "yatityoba", "yazizyoba",
+  ]
 }
 
 test "however badly an answer is mangled, it shows a fault, and no right sound is blamed" {
