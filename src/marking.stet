@@ -381,10 +381,13 @@ fn Place.expected(self, sign: Kana) -> List<Text> {
   @word.spellings_at(@at) + if @is_stem() { sign.stems.map(stem => "{stem}") } else { [] }
 }
 
-// How many letters have to be added, removed or replaced to turn one text into the other.
+// How many typos turn one text into the other. Each adds, removes or replaces a letter, or swaps
+// two neighbors.
 fn edit_distance(from: [u8], to: [u8]) -> Int {
   if from.is_empty() or to.is_empty() { return from.size + to.size }
   if from[0] == to[0] { return edit_distance(from[1..], to[1..]) }
   added_or_removed = min(edit_distance(from, to[1..]), edit_distance(from[1..], to))
-  1 + min(added_or_removed, edit_distance(from[1..], to[1..]))
+  is_swap = from.get(1) == to[0] and to.get(1) == from[0]
+  changed = if is_swap { 2 } else { 1 }
+  1 + min(added_or_removed, edit_distance(from[changed..], to[changed..]))
 }

@@ -68,7 +68,7 @@ test "a typo counts against its own sign" {
 
 test "two letters of a sign that are swapped count against that sign" {
   expect divided("だいがく", "adigaku") == "だad! いi がga くku"
-  expect divided("いしゃ", "ihsa") == "いi しhs! ゃa"
+  expect divided("おちゃ", "ohca") == "おo ちhc! ゃa"
   expect divided("すっぱい", "supapi") == "すsu っp ぱap! いi"
 }
 
