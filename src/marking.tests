@@ -102,6 +102,11 @@ test "small and large signs are mistaken both ways" {
   expect divided("いつか", "ikka") == "いi つk>っ かka"
 }
 
+test "a y after sh or ch is an extra letter, and not a large sign" {
+  expect divided("しゃしん", "shyashin") == "しsh +y ゃa しshi んn"
+  expect divided("ちょう", "chyou") == "ちch +y ょo うu"
+}
+
 test "a doubled consonant is marked apart from the sign that it doubles" {
   expect divided("きって", "kite") == "きki っ- てte"
   expect divided("みっつ", "mitu") == "みmi っ- つtu"
