@@ -5,7 +5,7 @@
 import random
 import ./kana { Kana }
 import ./lookalikes { are_alike }
-import ./marking { Piece, divide }
+import ./marking { Mark, Piece, divide }
 import ./reference { Entry, answers_for, sounds_of }
 import ./word { Word, glyphs }
 import ./word_list { built_in }
@@ -209,6 +209,7 @@ fn blamed(word: Word, typed: Str) -> List<Int> {
 
   marked = pieces.filter(piece => piece.mark is not none)
   expect_right_sounds_to_pass(word, marked)
+  expect_size_mix_up_to_be_real(word, pieces, typed)
   positions(0, marked.size).filter(at => marked[at].mark?.reading != :right)
 }
 
@@ -231,6 +232,19 @@ fn expect_right_sounds_to_pass(word: Word, marked: [Piece]) {
 
     first += own.size
   }
+}
+
+// If her only fault was to take a small sign for its large form, or the reverse, then her answer is
+// right for the word as she saw it.
+fn expect_size_mix_up_to_be_real(word: Word, pieces: [Piece], typed: Str) {
+  [at] =
+    positions(0, pieces.size).filter(place => pieces[place].mark?.reading != :right) else return
+  some(Mark { sign, reading: :mistaken_for(other) }) = pieces[at].mark else return
+  if sign.form != :small(other) and other.form != :small(sign) { return }
+
+  var seen = copy word.signs
+  seen[at] = other
+  expect answers(seen).has(typed)
 }
 
 // With `:at_most`, a touched sign may go free, as ゃ does in "saya" for きゃ.
