@@ -324,7 +324,12 @@ fn Place.fits(self, sign: Kana, letters: Str) -> Bool {
     return @word.spellings_at(@at).has(letters) and not @is_joined(letters)
   }
 
-  sign.spellings.has(letters)
+  sign.spellings.has(letters) and not @ends_stem()
+}
+
+// Whether this is a glide that she joined to its stem, as in "shya", and so didn't take for large.
+fn Place.ends_stem(self) -> Bool {
+  @word.signs[@at].is_glide() and @word.signs[@at - 1].stems.any(stem => @before.ends_with(stem))
 }
 
 // A glide isn't joined if the sign before it was sounded in full, as in "kiya" for きゃ. After a
@@ -335,9 +340,8 @@ fn Place.fits_glide(self, glide: Kana, letters: Str) -> Bool {
 
   lead = @word.signs[@at - 1]
   if lead.spellings.any(spelling => @before.ends_with(spelling)) { return false }
-  has_stem = lead.stems.any(stem => @before.ends_with(stem))
   suits_typed or lead.stems.any(stem => {
-    (@before.ends_with(stem) or not has_stem) and glide.endings_after(stem).has(letters)
+    (@before.ends_with(stem) or not @ends_stem()) and glide.endings_after(stem).has(letters)
   })
 }
 
