@@ -47,6 +47,11 @@ test "a skipped sign doesn't shift the rest" {
   expect divided("おんな", "ona") == "おo ん- なna"
 }
 
+test "an answer that stops early keeps what it has read" {
+  expect divided("にほんご", "ni") == "にni ほ- ん- ご-"
+  expect divided("はっぴょう", "hap") == "はha っp ぴ- ょ- う-"
+}
+
 test "a question mark stands for one sign" {
   expect divided("もも", "?mo") == "も?- もmo"
   expect divided("きゃく", "?yaku") == "き?- ゃya くku"
