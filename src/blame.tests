@@ -142,6 +142,13 @@ fn replaced_sounds(word: Word, replacements: [Text]) -> List<Slip> {
   slips
 }
 
+// She reads the first few signs, and gives up on the rest.
+fn unread_endings(word: Word) -> List<Slip> {
+  answers_by_sign(word).flat_map(parts => positions(1, parts.size - 1).map(at => {
+    Slip { typed: parts[..at].join(""), touched: positions(at, parts.size - at) }
+  }))
+}
+
 // She types ? for any of the signs.
 fn unknown_signs(word: Word) -> List<Slip> {
   all = positions(0, word.signs.size)
@@ -306,6 +313,14 @@ test "two misread signs leave the others alone" {
   // Each of these is also one misread sign and one whose letters are left out, which is likelier.
   expect found
     == ["honyowomu", "howonyomu", "numyau", "numyou", "numyuu", "nunyau", "nunyou", "nunyuu"]
+}
+
+test "stopping early counts against the signs that are left, and no others" {
+  found = misjudged(:exactly, unread_endings, _ => [])
+
+  // Each of these is also right but for fewer signs that are left out, as "hann" for はんぶん lacks
+  // only the ぶ.
+  expect found == ["hann", "konn", "ninn", "onn", "shinn", "sinn", "su", "sunnnu", "zenn"]
 }
 
 test "the signs that she types ? for are blamed, and no others" {
