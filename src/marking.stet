@@ -302,12 +302,14 @@ fn Place.judge(self, letters: Str) -> (Reading, Int) {
 }
 
 // "mitu" for みっつ lacks its っ, and isn't つ read as う. "?u" and "sau" for しゅう lack the ゅ,
-// since a ? or a vowel can end a sound, and not the う.
+// since a ? or a vowel can end a sound, and not the う. "ni" for にほんご stops early, which
+// is one slip, so only the last of the signs that it leaves out costs as much as a skip.
 fn Place.is_easy_to_overlook(self) -> Bool {
   shown = @word.signs[@at]
   shown is :small_tsu
     or (@word.continues_sound(@at) and @before.ends_with(dont_know))
     or (shown.is_glide() and @before.bytes.last() is some(last) and is_vowel(last))
+    or (@after.is_empty() and @at < @word.signs.size - 1)
 }
 
 fn Place.is_stem(self) -> Bool { @word.signs.get(@at + 1) is some(next) and next.is_glide() }
