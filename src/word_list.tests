@@ -12,6 +12,10 @@ test "comments, blank lines and repeats are passed over quietly" {
   expect entries(text) == ["ねこ=cat"] and parse(text).skipped.is_empty()
 }
 
+test "a carriage return alone ends a line" {
+  expect entries("ねこ cat\rいぬ dog\r") == ["ねこ=cat", "いぬ=dog"]
+}
+
 test "a separate voicing mark joins its sign" { expect entries("かき\u{3099} key") == ["かぎ=key"] }
 
 test "a line that isn't a word is skipped, with its number and the reason" {
