@@ -28,6 +28,20 @@ test "a line that isn't a word is skipped, with its number and the reason" {
   ]
 }
 
+test "however its lines end, each is read or reported by its number" (lines: List<(Bool, u8)>) {
+  endings: [Str] = ["\n", "\r\n", "\r"]
+  var text = "", words = List<Word>(), numbers = List<Int>()
+  for index, (is_hiragana, ending) in lines.first_items(built_in.words.size) {
+    word = built_in.words[index]
+    text.add(if is_hiragana { "{word} {word.meaning}" } else { "猫 cat" })
+    text.add(endings[ending % endings.size])
+    if is_hiragana { words.push(word) } else { numbers.push(index + 1) }
+  }
+
+  list = parse(text)
+  expect list.words == words and list.skipped.map(line => line.number) == numbers
+}
+
 test "any text can be parsed" (text: Text) {
   expect parse(text).words.all(word => not word.signs.is_empty())
 }
