@@ -6,6 +6,8 @@ import ./word { Unreadable, Word }
 pub data WordList { words: List<Word> = [], skipped: List<SkippedLine> = [] }
 pub data SkippedLine { number: Int, reason: Unreadable }
 
+const line_endings = ascii_set("\r\n")
+
 const built_in_text: Str = embed "words.txt"
 pub const built_in = parse(built_in_text)
 
@@ -14,7 +16,8 @@ pub fn parse(text: Str) -> WordList {
   var list = WordList {}, seen = Set<Text>()
 
   // Some editors begin with a byte-order mark, or save が as か and a separate pair of ticks.
-  for index, raw_line in unicode.nfc(text.trim_prefix("\u{feff}")).lines() {
+  composed = unicode.nfc(text.trim_prefix("\u{feff}"))
+  for index, raw_line in composed.replace("\r\n", "\n").split_in(line_endings) {
     line = unicode.trim(raw_line)
     if line.is_empty() or line.starts_with("#") { continue }
 
