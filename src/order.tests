@@ -28,6 +28,10 @@ test "when no sign finishes a word, the nearest words decide" {
   expect order_for("あい ねこ ねつ").starts_with("ね")
 }
 
+test "a word is no further off for repeating its signs" {
+  expect order_for("さかな わくわく") == "くわかさな"
+}
+
 test "there's nothing to introduce for an empty list" { expect order_for("") == "" }
 
 test "the built-in list brings every sign, and words much sooner than the chart's order" {
