@@ -32,6 +32,19 @@ test "a word is no further off for repeating its signs" {
   expect order_for("さかな わくわく") == "くわかさな"
 }
 
+test "the order depends on which signs each word needs, and not on how often" (
+  picks: List<(u16, u8)>,
+) {
+  var plain = List<Word>(), repeated = List<Word>()
+  for (pick, times) in picks.first_items(12) {
+    word = built_in.words[pick % built_in.words.size]
+    plain.push(word)
+    repeated.push(Word.parse("{word}".repeat(1 + times % 3)))
+  }
+
+  expect full_order(repeated) == full_order(plain)
+}
+
 test "there's nothing to introduce for an empty list" { expect order_for("") == "" }
 
 test "the built-in list brings every sign, and words much sooner than the chart's order" {
