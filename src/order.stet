@@ -71,12 +71,24 @@ fn prospect(sign: Kana, words: [Word], progress: Progress) -> Prospect? {
   var found = Prospect { sign }
   for word in words {
     if not word.signs.has(sign) { continue }
-    others = word.signs.count(other => other != sign and not progress.has_met(other))
+    others = other_signs_needed(sign, word, progress)
     if others == 0 { found.unlocked += 1 }
     found.nearness += 1.0 / F64(others + 1).powi(3)
   }
 
   found
+}
+
+// A sign that the word repeats needs only one lesson, so it counts once.
+fn other_signs_needed(sign: Kana, word: Word, progress: Progress) -> Size {
+  claim (result == 0) == every other in word.signs { other == sign or progress.has_met(other) }
+
+  var needed = List<Kana>()
+  for other in word.signs {
+    if other != sign and not progress.has_met(other) { _ = needed.push_unique(other) }
+  }
+
+  needed.size
 }
 
 fn Prospect.beats(self, other: Prospect) -> Bool {
