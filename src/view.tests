@@ -45,6 +45,11 @@ test "a right answer shows the word's meaning" {
     .contains("✓ すし  sushi  sushi rolls")
 }
 
+test "a word that's asked again isn't given away by its praise" {
+  screen = Player("ねこ cat", met: "ねこ").press("neko\r")
+  expect screen.contains("✓") and not screen.contains("neko") and not screen.contains("cat")
+}
+
 // The lines of the correction for this answer, without their margins.
 fn corrected(glyphs: Str, typed: Str) -> Text {
   lines = Player(glyphs, met: glyphs).press("{typed}\r").lines().map(line => "{line.trim()}")
