@@ -50,6 +50,18 @@ test "a word that's asked again isn't given away by its praise" {
   expect screen.contains("✓") and not screen.contains("neko") and not screen.contains("cat")
 }
 
+test "no keys bring a word's spelling or meaning while it's being asked" (keys: List<u8>) {
+  var player = Player(each("ねこ cat", "ねこ cat\nいぬ dog"))
+  for key in keys.first_items(25) {
+    right = if player.app.drill.stage is :reading(asked) { asked.usual_spelling() } else { "" }
+    choices: List<Text> = ["{right}\r", "{right}\r", "?\r", "+", "\t\t"]
+    screen = player.press(choices[key % choices.size])
+    if player.app.drill.stage is :reading(asked) {
+      expect not screen.contains(asked.usual_spelling()) and not screen.contains(asked.meaning)
+    }
+  }
+}
+
 // The lines of the correction for this answer, without their margins.
 fn corrected(glyphs: Str, typed: Str) -> Text {
   lines = Player(glyphs, met: glyphs).press("{typed}\r").lines().map(line => "{line.trim()}")
