@@ -72,7 +72,13 @@ fn header(app: App) {
 }
 
 fn stage(app: App, width: Int) {
-  if app.just_read is some(word) { praise(word) } else { ui.label("") }
+  match app.just_read {
+    none => ui.label("")
+    // A list's only word is asked again at once, so this mustn't give it away.
+    some(word) if app.drill.stage == :reading(word) => ui.label("✓", style: good, align: :center)
+    some(word) => praise(word)
+  }
+
   match app.drill.stage {
     :meeting(offer) => lesson.show(offer, app.drill.progress, width)
     :reading(word) => question(word, app.typed)

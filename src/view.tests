@@ -40,9 +40,9 @@ test "a lesson lists every spelling, and warns of lookalikes that she has met" {
 }
 
 test "a right answer shows the word's meaning" {
-  expect Player("すし sushi rolls", met: "すし")
-    .press("susi\r")
-    .contains("✓ すし  sushi  sushi rolls")
+  var player = Player("すし sushi rolls\nす vinegar", met: "すし")
+  if not player.press("").contains("す し") { _ = player.press("su\r") }
+  expect player.press("susi\r").contains("✓ すし  sushi  sushi rolls")
 }
 
 test "a word that's asked again isn't given away by its praise" {
