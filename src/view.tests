@@ -164,7 +164,8 @@ test "a mix-up that's repeated is counted" {
 }
 
 test "capitals, spaces and Backspace don't spoil an answer" {
-  expect Player("ねこ", met: "ねこ").press("\x7fNe kx\x7fo").contains(" neko_")
+  erase = each("\x7f", "\x08")
+  expect Player("ねこ", met: "ねこ").press("{erase}Ne kx{erase}o").contains(" neko_")
 }
 
 test "typing kana brings a hint, until the next key" {
