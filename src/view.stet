@@ -51,7 +51,9 @@ fn handle_keys(edit app: App) {
 
   is_reading = app.drill.stage is :reading(_)
   if ui.is_pressed(:enter, help: if is_reading { "check" } else { "go on" }) { app.enter() }
-  if ui.is_pressed(:backspace) { app.erase() }
+
+  // Some terminals send Ctrl-H for Backspace.
+  if ui.is_pressed(:backspace) or ui.is_pressed(:char('h'), mods: :ctrl) { app.erase() }
   if ui.is_pressed(:tab, help: "chart") { app.is_chart_open = true }
   if is_reading and app.drill.readable_count < app.drill.words.size {
     if ui.is_pressed(:char('+'), help: "next sign now") { app.skip_ahead() }
