@@ -78,6 +78,7 @@ spec fn is_overdue(words: [Word], progress: Progress) -> Bool {
 pub fn Drill.new(take words: Words, take progress: Progress, seed: Int) -> Drill {
   claim terminates
   claim never panics
+  claim result.words.value == old words
   claim identical(result.progress, old progress)
 
   Drill.resume(Frozen.of(words), progress, [], random.new(seed))

@@ -30,7 +30,7 @@ type Failure { message: LogLine }
 
 // The saved progress is replaced only by a drill that has locked the folder and then read it, and
 // nothing else writes a file.
-claim before storage.load(_) { storage.lock returned _ }
+claim before storage.load(folder) { storage.lock(folder) returned _ }
 claim before storage.save(_, _) { storage.load returned _ }
 claim never uses files except [files.read, storage.lock, storage.save]
 
