@@ -6,6 +6,18 @@
   that was meant?
 - Should a long vowel be accepted as it's often printed, as in Tokyo or Tōkyō? For now it isn't.
   Every sign has to be typed (toukyou), since the drill is about reading each one.
+- Should "shya" and "chya" be listed for しゃ and ちゃ, as "jya" is for じゃ? For now they're wrong,
+  and the y counts against no sign.
+- Should an answer whose only fault is extra letters earn credit? For now "nereko" for ねこ and "otto"
+  for おと are wrong, but each sign adds to its run. They could leave the runs as they were.
+- Are these breaches of rule 3 acceptable? Each needs a wider search, or a sign to be judged by more
+  than the letters beside it. src/blame.tests has others like them.
+  - "jo" for じしょ counts against じ as well as し, and records a mix-up of the two.
+  - "honyowomu" for ほんをよむ counts against ん and not を.
+  - "ihsa" for いしゃ counts against ゃ as well as し, and "isja" against ゃ alone.
+  - Three slips in a word can shift the blame, as "mino" for みずをのむ does onto の.
+- Should the drill say why こんにちは ends in wa? For now its correction shows wa, and says "は is ha."
+- Should a list be read as CSV? For now a word in quotes, or with 、 after it, is skipped with a notice.
 
 ## Rules that must always hold
 1. I'm never asked to read a word with a sign that I haven't been shown.
@@ -36,10 +48,13 @@
 - Joining a large や, ゆ or よ to the sign before it, as in "byo" for びよ, counts against the large sign.
 - A sign isn't blamed for suiting a neighbor that's misread, as っ does in "kisso" for きって, and ん
   in "mimma" for みんな.
-- Capitals count as small letters, spaces are ignored, and Enter does nothing on an empty answer.
+- Two swapped letters of a sign are a typo in it, so "adi" for だい doesn't count against い.
+- Capitals count as small letters, and Enter does nothing on an empty answer. Spaces, digits, other
+  punctuation and pasted text are ignored.
 - は is typed ha. At the end of こんにちは, こんばんは, では, それでは, じつは, または and あるいは, wa
   is right too. へ is always he.
-- A word's meaning isn't shown while she's answering it.
+- A word's meaning isn't shown while she's answering it, so a list's only word is praised with just
+  a tick.
 - A long meaning is cut short. So are tips, examples and remarks if there's no room for them. From 40
   columns by 12 rows up, a new sign's spellings and a built-in word's right answer aren't, unless a
   notice takes their room.
