@@ -1,24 +1,5 @@
 # Notes
 
-## Open questions
-- SPEC.md accepts "all the spellings listed for a sound", but has no list. The program lists the
-  Hepburn, Kunrei and Nihon spellings, and the usual keyboard ones for ん and じゃ. Is that the list
-  that was meant?
-- Should a long vowel be accepted as it's often printed, as in Tokyo or Tōkyō? For now it isn't.
-  Every sign has to be typed (toukyou), since the drill is about reading each one.
-- Should "shya" and "chya" be listed for しゃ and ちゃ, as "jya" is for じゃ? For now they're wrong,
-  and the y counts against no sign.
-- Should an answer whose only fault is extra letters earn credit? For now "nereko" for ねこ and "otto"
-  for おと are wrong, but each sign adds to its run. They could leave the runs as they were.
-- Are these breaches of rule 3 acceptable? Each needs a wider search, or a sign to be judged by more
-  than the letters beside it. src/blame.tests has others like them.
-  - "jo" for じしょ counts against じ as well as し, and records a mix-up of the two.
-  - "honyowomu" for ほんをよむ counts against ん and not を.
-  - "ihsa" for いしゃ counts against ゃ as well as し, and "isja" against ゃ alone.
-  - Three slips in a word can shift the blame, as "mino" for みずをのむ does onto の.
-- Should the drill say why こんにちは ends in wa? For now its correction shows wa, and says "は is ha."
-- Should a list be read as CSV? For now a word in quotes, or with 、 after it, is skipped with a notice.
-
 ## Rules that must always hold
 1. I'm never asked to read a word with a sign that I haven't been shown.
 2. If I spell each sound in any of its listed ways, my answer is right. Otherwise it isn't.
@@ -26,6 +7,8 @@
 4. No other sign would have let me read more new words than the one that I'm taught next.
 5. I'm never stuck: there's always a word to read, and reading well brings every word of the list.
 6. What I've learned isn't lost, however the program stops.
+7. Every line of my list that isn't blank, a comment or a repeat is either read or reported as
+   skipped.
 
 ## Other rules
 - There are 75 signs. が, ぱ and each of the small ゃ, ゅ, ょ and っ are introduced on their own.
@@ -43,7 +26,7 @@
   more practice.
 - Extra letters make an answer wrong. One between two sounds counts against no sign, unless it turns
   a neighbor into another sound, as "shito" does in ひと. One inside a sound may count against one
-  sign of that sound.
+  sign of that sound. If they're the only fault, each sign still adds to its run.
 - One `?` for a whole combined or doubled sound, as in "?u" for じゅう, counts against each of its signs.
 - Joining a large や, ゆ or よ to the sign before it, as in "byo" for びよ, counts against the large sign.
 - A sign isn't blamed for suiting a neighbor that's misread, as っ does in "kisso" for きって, and ん
@@ -53,6 +36,9 @@
   punctuation and pasted text are ignored.
 - は is typed ha. At the end of こんにちは, こんばんは, では, それでは, じつは, または and あるいは, wa
   is right too. へ is always he.
+- A correction says "Type every sign, even in a long vowel." once, if う is left out or typed o after
+  a sound of the word that ends in o, う is left out after one that ends in u, or い is left out or
+  typed e after one that ends in e. A `?` for the sign doesn't bring this remark.
 - A word's meaning isn't shown while she's answering it, so a list's only word is praised with just
   a tick.
 - A long meaning is cut short. So are tips, examples and remarks if there's no room for them. From 40
@@ -63,6 +49,12 @@
 - A line of a list is skipped, with a notice, if its word has anything but the 75 signs (such as
   katakana, ー or ぁ), or a small sign with no sound to change (as in あっ). A repeated word keeps its
   first meaning. A list with no words is refused.
+- An entry of a list is one line. Its word may be in double quotes, and is the same word without them.
+  If it opens a quote and doesn't end with the closing one, the line is skipped with a notice.
+- A meaning is quoted if its opening quote is just after a comma or a tab, and its closing quote is
+  just before a comma, a tab or the line's end. It's then only what's inside, where `""` stands for
+  one `"`. Any other meaning keeps its quotes, even after a comma and a space.
+- 、 counts as a comma between a word and its meaning, and nowhere else.
 - A damaged progress file is left alone, and the program won't start until it's mended or removed.
 - Only one drill at a time can use a progress folder.
 - If a save fails, the drill says so and goes on. It tries again at the next change, and on quitting.
