@@ -77,6 +77,21 @@ test "two letters of a sign that are swapped count against that sign" {
   expect divided("すっぱい", "supapi") == "すsu っp ぱap! いi"
 }
 
+test "a swap that leaves a consonant before a glide or a large よ counts against its own sign" {
+  expect divided("いしゃ", "ihsa") == "いi しhs! ゃa"
+  expect divided("じしょ", "jihso") == "じji しhs! ょo"
+  expect divided("いっしょ", "ishso") == "いi っs しhs! ょo"
+  expect divided("ひよこ", "ihyoko") == "ひih! よyo こko"
+}
+
+test "a swap isn't suspected where an extra letter or one misread sign gives the answer" {
+  expect divided("あし", "ahsi") == "あa +h しsi"
+  expect divided("ひよこ", "hyoko") == "ひh よyo>ょ こko"
+  expect divided("しお", "siho") == "しsi おho>ほ"
+  expect divided("ざんねん", "zanenn") == "ざza ん- ねne んnn"
+  expect divided("つよい", "tusyoi") == "つtu +s よyo いi"
+}
+
 test "extra letters count against no sign" {
   expect divided("ねこ", "nekko") == "ねne +k こko"
   expect divided("ねこ", "nekoshi") == "ねne こko +shi"
