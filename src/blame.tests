@@ -354,16 +354,26 @@ test "a stray letter blames no sign, unless it's inside a sound or turns one int
 
 test "swapping two letters of a sign leaves the other signs alone" {
   set_time_limit(5m)
-  found = misjudged(:at_most, swapped_letters, word => replaced_signs(word, other_readings))
+  expect misjudged(:at_most, swapped_letters, misread_signs) == []
+}
 
-  // A glide or a large や is judged by the letters just before it, so it suffers if the swap leaves
-  // a stem there. "hsa" for しゃ ends like "sa", which lacks the y of sya, and "ihyo" for ひよ ends
-  // like ひょ.
-  expect found.filter(typed => not ["hsa", "hsu", "hso"].any(end => typed.contains(end))) == [
-    "ibyouin", "ibyouin'", "ibyouinn", "ihyoko", "oimyage", "suikyaki", "yabibyoba", "yadidyoba",
-    "yagigyoba", "yahihyoba", "yajijyoba", "yakikyoba", "yamimyoba", "yaninyoba", "yapipyoba",
-    "yariryoba", "yasisyoba", "yatityoba", "yazizyoba",
-  ]
+test "whatever two sounds meet, a swap blames no other sign and records no mix-up" {
+  set_time_limit(5m)
+  for first in reference.entries {
+    for second in reference.entries {
+      word = Word.parse(first.glyphs + second.glyphs)
+      for slip in swapped_letters(word) {
+        for at, mark in divide(word, slip.typed).filter_map(piece => piece.mark) {
+          if mark.reading is :right or (mark.reading is :garbled and slip.touched.has(at)) {
+            continue
+          }
+
+          misreadings = misread_signs(word) + unseen_signs(word)
+          expect misreadings.has(Slip { typed: slip.typed, touched: [at] })
+        }
+      }
+    }
+  }
 }
 
 test "however badly an answer is mangled, it shows a fault, and no right sound is blamed" {
