@@ -31,7 +31,12 @@
 - Joining a large や, ゆ or よ to the sign before it, as in "byo" for びよ, counts against the large sign.
 - A sign isn't blamed for suiting a neighbor that's misread, as っ does in "kisso" for きって, and ん
   in "mimma" for みんな.
-- Two swapped letters of a sign are a typo in it, so "adi" for だい doesn't count against い.
+- An answer that's right but for two swapped neighboring letters of one sign counts against no other
+  sign, unless taking one sign for another, or not seeing one, gives the very same answer, as with
+  "siho" for しお. If it's also right but for an extra letter, as "ahsi" is for あし and "tusyoi" for
+  つよい, it counts against no sign.
+- A sign whose two letters are swapped has no bearing on the next one, so ゃ is right in "hsa" for
+  しゃ, and よ in "ihyo" for ひよ.
 - Capitals count as small letters, and Enter does nothing on an empty answer. Spaces, digits, other
   punctuation and pasted text are ignored.
 - は is typed ha. At the end of こんにちは, こんばんは, では, それでは, じつは, または and あるいは, wa

@@ -1,10 +1,13 @@
 // Divides a wrong answer among a word's signs, to find which of them were misread.
 //
 // Every way of dividing it has a cost, which is higher the less likely its mistakes are, and the
-// cheapest is taken. Each sign is then marked by the letters that it and its neighbors were given.
+// cheapest is taken, unless two swapped letters explain the answer better. Each sign is then marked
+// by the letters that it and its neighbors were given.
+import ./answer { is_right }
 import ./kana { Kana, doubling_letters, is_vowel, starts_with_lips }
 import ./lookalikes { are_alike }
-import ./word { Word }
+import ./swaps { find_swap, swapped }
+import ./word { Word, glyphs }
 
 pub type Reading = right | skipped | garbled | mistaken_for(Kana)
 
@@ -93,10 +96,20 @@ spec fn is_spelled_rightly(word: Word, at: Size, before: Str, letters: Str, afte
   word.can_spell(at, letters.bytes) or (sign is :n and letters == "m" and suits_m)
 }
 
+// The sign's two letters are swapped, as in "hs" for the し of しゃ, so the last isn't a stem.
+spec fn is_typed_backward(word: Word, typed: [Text], at: Int) -> Bool {
+  sign = word.signs.get(at) else return false
+  letters = typed.get(at) else return false
+  letters.size == 2 and any own in sign.spellings + sign.stems {
+    own.size == 2 and own[0] == letters[1] and own[1] == letters[0]
+  }
+}
+
 spec fn is_read_rightly(word: Word, typed: [Text], at: Int) -> Bool {
   if not 0 <= at < min(typed.size, word.signs.size) { return false }
   after = typed_after(typed, at)
-  is_spelled_rightly(word, at, typed.get(at - 1) else "", typed[at], after)
+  before = if is_typed_backward(word, typed, at - 1) { "" } else { typed.get(at - 1) else "" }
+  is_spelled_rightly(word, at, before, typed[at], after)
 }
 
 spec fn is_fair(mark: Mark, letters: Str) -> Bool {
@@ -128,9 +141,8 @@ pub fn divide(word: Word, answer: Answer) -> List<Piece> {
     typed_in(result).get(at) is some(letters) and is_fair(mark, letters)
   }
 
-  cuts = cheapest_cuts(word, answer)
-  typed = cuts.filter(cut => not cut.is_leftover).map(cut => cut.letters)
-  marks = mark_signs(word, typed)
+  cuts = likeliest_cuts(word, answer)
+  marks = mark_signs(word, letters_by_sign(cuts))
   var pieces = List<Piece>(), at = 0
   for done, cut in cuts {
     invariant at == cuts[..done].count(earlier => not earlier.is_leftover) and at <= word.signs.size
@@ -152,6 +164,10 @@ pub fn divide(word: Word, answer: Answer) -> List<Piece> {
   pieces
 }
 
+fn letters_by_sign(cuts: [Cut]) -> List<Text> {
+  cuts.filter(cut => not cut.is_leftover).map(cut => cut.letters)
+}
+
 // `typed` has each sign's letters. The search couldn't tell a neighbor's letters from leftovers, as
 // in "shyaku" for ひゃく, so its own readings aren't kept.
 fn mark_signs(word: Word, typed: [Text]) -> List<Mark> {
@@ -161,13 +177,23 @@ fn mark_signs(word: Word, typed: [Text]) -> List<Mark> {
 
   var marks = List<Mark>()
   for at, sign in word.signs {
-    before = typed.get(at - 1) else ""
+    before = typed_before(word, typed, at)
     after = typed_after(typed, at)
     (reading, _) = Place { word, at, before, after }.judge(typed[at])
     marks.push(Mark { sign, reading })
   }
 
   marks
+}
+
+// Swapped letters are no guide to the next sign: "ih" for ひ doesn't end in a stem that よ could
+// join.
+fn typed_before(word: Word, typed: [Text], at: Size) -> Str {
+  previous = word.signs.get(at - 1) else return ""
+  letters = typed[at - 1]
+  is_backward = letters.size == 2
+    and (previous.spellings + previous.stems).any(own => own.bytes == swapped(letters, 0))
+  if is_backward { "" } else { letters }
 }
 
 fn typed_after(typed: [Text], at: Size) -> Text {
@@ -177,11 +203,65 @@ fn typed_after(typed: [Text], at: Size) -> Text {
   typed[at + 1..].join("")
 }
 
-fn cheapest_cuts(word: Word, answer: Answer) -> List<Cut> {
+// The search judges each sign by the letters beside it, so a swap can mislead it: "ihyo" for ひよ
+// ends like ひょ. No cost for a swap would mend that, and still leave "ahsi" for あし an extra h.
+fn likeliest_cuts(word: Word, answer: Answer) -> List<Cut> {
   claim result.flat_map(cut => cut.letters.bytes) == answer.bytes
   claim result.count(cut => not cut.is_leftover) == word.signs.size
 
-  steps = cheapest_steps(word, answer)
+  cheapest = cut_like(word, answer, answer)
+  around_swap = cut_around_swap(word, answer) else return cheapest
+  marks = mark_signs(word, letters_by_sign(cheapest))
+  is_blameless = marks.all(mark => mark.reading is :right)
+  if is_blameless or is_one_misreading(marks, answer) { cheapest } else { around_swap }
+}
+
+// Whether she mistook or missed just one sign, and her answer is right for the word that she saw.
+fn is_one_misreading(marks: [Mark], answer: Answer) -> Bool {
+  if marks.count(mark => mark.reading is not :right) != 1 { return false }
+
+  var signs = List<Kana>()
+  for mark in marks {
+    match mark.reading {
+      :right => signs.push(mark.sign)
+      :mistaken_for(other) => signs.push(other)
+      :skipped => {}
+      :garbled => return false
+    }
+  }
+
+  seen = Word.parse(glyphs(signs)) catch _ { return false }
+  is_right(seen.sounds(), answer)
+}
+
+// Returns none unless the answer is right but for two swapped letters of one sign.
+fn cut_around_swap(word: Word, answer: Answer) -> List<Cut>? {
+  swap_at = try find_swap(word.sounds(), answer)
+  cuts = cut_like(word, answer, swapped(answer, swap_at).utf8_lossy())
+  var end = 0
+  for at, cut in cuts {
+    end += cut.letters.size
+    if end == swap_at + 1 { return none }  // The two letters belong to different signs.
+    if end != swap_at + 2 { continue }
+
+    // "tus" for つ is also tu and an extra letter, which counts against no sign.
+    (own, extra) = (cut.letters[..cut.letters.size - 1], cut.letters[cut.letters.size - 1..])
+    if word.signs[at].spellings.has(own) {
+      halves = [Cut { letters: own, is_leftover: false }, Cut { letters: extra, is_leftover: true }]
+      return cuts[..at] + halves + cuts[at + 1..]
+    }
+  }
+
+  cuts
+}
+
+// Cuts the answer at the places where it's cheapest to cut `model`.
+fn cut_like(word: Word, answer: Answer, model: Answer) -> List<Cut> {
+  require model.size == answer.size
+  claim result.flat_map(cut => cut.letters.bytes) == answer.bytes
+  claim result.count(cut => not cut.is_leftover) == word.signs.size
+
+  steps = cheapest_steps(word, model)
   var cuts = List<Cut>(), at = 0, start = 0
   while at < word.signs.size or start < answer.size {
     invariant 0 <= at <= word.signs.size and 0 <= start <= answer.size
