@@ -20,6 +20,11 @@ fn Player.press(edit self, keys: Str) -> Text {
   @session.render((edit provider) => with ui.View = edit provider { show(edit @app) }).text()
 }
 
+fn Player.signs_set_back(self) -> Text {
+  progress = @app.drill.progress
+  word.glyphs(progress.readings.keys().filter(sign => progress.streak(sign) == 0))
+}
+
 test "signs are introduced until there's a word to read" {
   var player = Player("ねこ cat")
   first = player.press("")
@@ -154,6 +159,21 @@ test "one ? for a combined sound isn't told off for leaving a sign out" {
   screen = corrected("じゅう", "?u")
   expect screen.contains("じ is ji or zi.\nSmall ゅ joins") and not screen.contains("left out")
   expect corrected("じゅう", "?").contains("You left out う.")
+}
+
+const wa_remark = "は is usually ha, but at the end of this word it's said wa."
+
+test "a missed は at the end of a greeting is explained as wa" {
+  var player = Player("こんにちは", met: "こんにちは")
+  screen = player.press("konnichi?\r")
+  expect screen.contains(wa_remark) and not screen.contains("は is ha.")
+  expect player.signs_set_back() == "は"
+}
+
+test "any other は, and its lesson, say that it's ha" {
+  expect corrected("はな", "wana").contains("You read は as わ. は is ha.")
+  expect corrected("はは", "hawa").contains("You read は as わ. は is ha.")
+  expect Player("こんにちは", met: "こんにち").press("").contains("は is ha.")
 }
 
 test "a mix-up that's repeated is counted" {
