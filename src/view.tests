@@ -2,6 +2,7 @@
 import ./drill { Drill }
 import ./kana { Kana }
 import ./progress { Progress }
+import ./reference
 import ./word_list
 
 type Player { app: App, session: ui.Session }
@@ -174,6 +175,23 @@ test "any other は, and its lesson, say that it's ha" {
   expect corrected("はな", "wana").contains("You read は as わ. は is ha.")
   expect corrected("はは", "hawa").contains("You read は as わ. は is ha.")
   expect Player("こんにちは", met: "こんにち").press("").contains("は is ha.")
+}
+
+const stops = ascii_set(",.")
+
+test "however a sign is missed, its remark has the spelling that's shown under it" {
+  plain = reference.entries.filter(entry => entry.glyphs.char_count() == 1)
+  for text in reference.greetings.map(text => "{text}") + plain.map(entry => "え{entry.glyphs}") {
+    sounds = reference.sounds_of(text) else panic("it's not a word")
+    for at, sound in sounds {
+      for slip in ["?", "", "x", if sound.glyphs == "ぺ" { "ro" } else { "pe" }] {
+        var typed = sounds.map(other => other.spellings[0])
+        shown = replace(edit typed[at], slip)
+        (_, remark) = corrected(text, typed.join("")).cut_text("{sound.glyphs} is ")
+        expect remark is some(said) and said.words().any(part => part.trim_chars(stops) == shown)
+      }
+    }
+  }
 }
 
 test "a mix-up that's repeated is counted" {
