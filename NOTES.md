@@ -40,7 +40,8 @@
 - Capitals count as small letters, and Enter does nothing on an empty answer. Spaces, digits, other
   punctuation and pasted text are ignored.
 - は is typed ha. At the end of こんにちは, こんばんは, では, それでは, じつは, または and あるいは, wa
-  is right too. へ is always he.
+  is right too. If that は is missed, the correction says "は is usually ha, but at the end of this
+  word it's said wa." へ is always he.
 - A correction says "Type every sign, even in a long vowel." once, if う is left out or typed o after
   a sound of the word that ends in o, う is left out after one that ends in u, or い is left out or
   typed e after one that ends in e. A `?` for the sign doesn't bring this remark.

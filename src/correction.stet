@@ -117,7 +117,7 @@ fn remarks(word: Word, pieces: [Piece], progress: Progress) -> List<Run> {
     is_unknown = piece.letters == dont_know
       or (is_unknown and piece.letters.is_empty() and word.continues_sound(at))
     opening = if is_unknown { "" } else { complaint(mark, piece.letters) else continue }
-    _ = found.push_unique(Run { text: "{opening}{explanation(mark.sign)}" })
+    _ = found.push_unique(Run { text: "{opening}{explanation_in(word, at)}" })
     if mix_up_warning(mark, progress) is some(text) {
       _ = found.push_unique(Run { text, style: warning })
     }
@@ -129,6 +129,11 @@ fn remarks(word: Word, pieces: [Piece], progress: Progress) -> List<Run> {
   }
 
   found
+}
+
+fn explanation_in(word: Word, at: Size) -> Text {
+  if word.is_said_wa(at) { return "は is usually ha, but at the end of this word it's said wa." }
+  explanation(word.signs[at])
 }
 
 fn complaint(mark: Mark, letters: Str) -> Text? {

@@ -78,6 +78,8 @@ pub spec fn Word.can_spell(self, at: Size, letters: [u8]) -> Bool {
 
 fn Word.ends_in_wa(self) -> Bool { words_ending_in_wa.has("{self}") }
 
+pub fn Word.is_said_wa(self, at: Size) -> Bool { at == @signs.size - 1 and @ends_in_wa() }
+
 // The spellings of the sign at this place, when no small sign changes it.
 pub fn Word.spellings_at(self, at: Size) -> List<Text> {
   require at < @signs.size
