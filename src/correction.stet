@@ -2,6 +2,7 @@
 import unicode
 import extra/term_ui as ui
 import extra/tui { Run }
+import ./kana { Kana }
 import ./lesson { explanation }
 import ./lookalikes
 import ./marking { Mark, Piece, dont_know }
@@ -109,8 +110,9 @@ fn Column.add(edit self, piece: Piece) {
 }
 
 fn remarks(word: Word, pieces: [Piece], progress: Progress) -> List<Run> {
+  marked = pieces.filter(piece => piece.mark is not none)
   var found = List<Run>(), is_unknown = false
-  for at, piece in pieces.filter(piece => piece.mark is not none) {
+  for at, piece in marked {
     mark = piece.mark else continue
 
     // A ? also stands for the rest of its sound, if she typed nothing for that.
@@ -128,7 +130,32 @@ fn remarks(word: Word, pieces: [Piece], progress: Progress) -> List<Run> {
     found.push(Run { text: "The extra \"{extra}\" counts against no sign." })
   }
 
+  if has_long_vowel_slip(word, marked) {
+    found.push(Run { text: "Type every sign, even in a long vowel." })
+  }
+
   found
+}
+
+// `marked` has one piece for each sign.
+fn has_long_vowel_slip(word: Word, marked: [Piece]) -> Bool {
+  var next = 0
+  for sound in word.sounds() {
+    next += sound.signs.size
+    sign = word.signs.get(next) else break
+    vowel = sound.spellings[0].last_bytes(1)
+    if is_book_spelling(vowel, sign, marked[next].letters) { return true }
+  }
+
+  false
+}
+
+// How books print a sign that lengthens the vowel before it, as in arigato and sensee.
+table is_book_spelling(vowel: Str, sign: Kana, letters: Str) -> Bool {
+  "o" | :u | "" or "o" => true
+  "u" | :u | "" => true
+  "e" | :i | "" or "e" => true
+  _ | _ | _ => false
 }
 
 fn explanation_in(word: Word, at: Size) -> Text {

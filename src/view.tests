@@ -194,6 +194,43 @@ test "however a sign is missed, its remark has the spelling that's shown under i
   }
 }
 
+const long_vowel_remark = "Type every sign, even in a long vowel."
+
+test "a long vowel that's typed as books print it is wrong, and is explained once" {
+  (text, typed, blamed, remarks) = each(
+    ("とうきょう", "tookyoo", "う", 1),
+    ("とうきょう", "tokyo", "う", 1),
+    ("とうきょう", "to?kyo", "う", 1),
+    ("ふうせん", "fusen", "う", 1),
+    ("せんせい", "sensee", "い", 1),
+    ("ありがとう", "arigato?", "う", 0),
+    ("かう", "ka", "う", 0),
+    ("うそ", "so", "う", 0),
+  )
+  var player = Player(text, met: text)
+  expect player.press("{typed}\r").count(long_vowel_remark) == remarks
+  expect player.signs_set_back() == blamed
+}
+
+test "a vowel is long by the word's sounds, and not by the ones that she typed" {
+  expect corrected("とうふ", "tafu").contains(long_vowel_remark)
+  expect not corrected("かう", "ko").contains(long_vowel_remark)
+}
+
+test "after any sound, only the five book spellings bring the remark on long vowels" {
+  book_spellings: [Str] = ["oう", "oうo", "uう", "eい", "eいe"]
+  for entry in reference.entries {
+    spelling = entry.spellings[0]
+    for vowel in "あいうえお".chars {
+      for slip in ["", "o", "e", "?"] {
+        screen = corrected("{entry.glyphs}{vowel}か", "{spelling}{slip}ka")
+        expect screen.contains(long_vowel_remark)
+          == book_spellings.has("{spelling.last_bytes(1)}{vowel}{slip}")
+      }
+    }
+  }
+}
+
 test "a mix-up that's repeated is counted" {
   var player = Player("いぬ", met: "いぬ")
   expect player.press("ime\r").contains("They look alike: ぬ ends in a small loop")
