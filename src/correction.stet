@@ -153,13 +153,16 @@ fn has_long_vowel_slip(word: Word, marked: [Piece]) -> Bool {
 // How books print a sign that lengthens the vowel before it, as in arigato and sensee.
 table is_book_spelling(vowel: Str, sign: Kana, letters: Str) -> Bool {
   "o" | :u | "" or "o" => true
-  "u" | :u | "" => true
+  "u" | :u | ""        => true
   "e" | :i | "" or "e" => true
-  _ | _ | _ => false
+  _   | _  | _         => false
 }
 
 fn explanation_in(word: Word, at: Size) -> Text {
-  if word.is_said_wa(at) { return "は is usually ha, but at the end of this word it's said wa." }
+  if word.is_said_wa(at) {
+    return "は is usually ha, but at the end of this word it's said wa."
+  }
+
   explanation(word.signs[at])
 }
 

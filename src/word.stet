@@ -18,7 +18,7 @@ spec fn is_well_placed(signs: [Kana], at: Int) -> Bool {
 // the usual one.
 pub data Sound { signs: List<Kana>, spellings: List<Text> }
 
-pub type Unreadable = empty | unknown_sign(Char) | misplaced(Kana)
+pub type Unreadable = empty | unknown_sign(Char) | misplaced(Kana) | unclosed_quote
 
 pub Unreadable is Shown {
   fn text(self) -> Text {
@@ -26,6 +26,7 @@ pub Unreadable is Shown {
       :empty => "there's no word"
       :unknown_sign(glyph) => "{glyph} isn't one of the signs taught here"
       :misplaced(sign) => "the small {sign} has no sound to change"
+      :unclosed_quote => "the word doesn't end with a closing quote"
     }
   }
 }

@@ -42,6 +42,66 @@ test "however its lines end, each is read or reported by its number" (lines: Lis
   expect list.words == words and list.skipped.map(line => line.number) == numbers
 }
 
+test "a spreadsheet's quoted words and meanings are read" {
+  text = """
+    "ねこ","cat, kitten","n5"
+    いぬ,"a ""good"" dog"
+    うみ、sea
+    いただきます "let's eat", said before meals
+    ねこ puss
+    """
+  expect parse(text).skipped.is_empty()
+  expect entries(text) == [
+    "ねこ=cat, kitten",
+    `いぬ=a "good" dog`,
+    "うみ=sea",
+    `いただきます="let's eat", said before meals`,
+  ]
+}
+
+test "a quote that isn't closed ends with its line" {
+  text = "\"ねこ,cat\nいぬ,\"dog\n\"うみ\",\"\""
+  expect entries(text) == [`いぬ="dog`, "うみ="]
+  expect parse(text).describe_skipped()
+    == "Skipped 1 line. Line 1: the word doesn't end with a closing quote."
+}
+
+test "a badly quoted word is reported, and isn't taken for a repeat or a comment" {
+  line =
+    each(`"ねこ`, `"ねこ"cat`, `"ね"こ`, `"ねこ""`, `ねこ"`, `"ねこ,cat"`, `"#ねこ"`, `"",cat`, `"`)
+  list = parse("ねこ\n{line}")
+  expect list.words.size == 1 and list.skipped.map(skipped => skipped.number) == [2]
+}
+
+test "a meaning that isn't a whole quoted cell stays as it's written" {
+  meaning = each(`"a" or "b"`, `"a" ,b`, `"a"、b`, `"a""`, `a,"b"`, `a ""b""`, `"`, "a、b、")
+  expect entries("ねこ,{meaning}") == ["ねこ={meaning}"]
+}
+
+test "a meaning after a space keeps its quotes" {
+  gap = each(" ", "\u{3000}", ", ")
+  expect entries("ねこ{gap}\"cat\", a pet") == [`ねこ="cat", a pet`]
+}
+
+fn text_from(parts: [Str], picks: [u8]) -> Text {
+  picks.map(pick => parts[pick % parts.size]).join("")
+}
+
+test "any meaning is read back from its quoted cell" (picks: List<u8>) {
+  meaning = text_from([`"`, ",", "\t", " ", "、", "#", "a", "猫"], picks)
+  cell = "\"{meaning.replace(`"`, `""`)}\""
+  line =
+    "{each("ねこ", `"ねこ"`)}{each(",", "\t", "、", " ,")}{cell}{each("", ",", "\tn5", `,"n5"`)}"
+  expect entries(line) == ["ねこ={meaning}"]
+}
+
+test "whatever quotes a line has, it's read or reported, and so is the next" (picks: List<u8>) {
+  line = text_from([`"`, `"ねこ"`, "ねこ", ",", "\t", " ", "、", "a"], picks)
+  list = parse("{line}\n\"いぬ\",\"dog\"")
+  expect list.words.last() == Word.parse("いぬ", "dog")
+  expect list.words.size + list.skipped.size == if line.is_blank() { 1 } else { 2 }
+}
+
 test "any text can be parsed" (text: Text) {
   expect parse(text).words.all(word => not word.signs.is_empty())
 }
