@@ -203,11 +203,16 @@ fn typed_after(typed: [Text], at: Size) -> Text {
   typed[at + 1..].join("")
 }
 
+// The cuts have every letter in order, and each sign has one of them.
+spec fn is_division(cuts: [Cut], word: Word, answer: Answer) -> Bool {
+  cuts.flat_map(cut => cut.letters.bytes) == answer.bytes
+    and cuts.count(cut => not cut.is_leftover) == word.signs.size
+}
+
 // The search judges each sign by the letters beside it, so a swap can mislead it: "ihyo" for ひよ
 // ends like ひょ. No cost for a swap would mend that, and still leave "ahsi" for あし an extra h.
 fn likeliest_cuts(word: Word, answer: Answer) -> List<Cut> {
-  claim result.flat_map(cut => cut.letters.bytes) == answer.bytes
-  claim result.count(cut => not cut.is_leftover) == word.signs.size
+  claim is_division(result, word, answer)
 
   cheapest = cut_like(word, answer, answer)
   around_swap = cut_around_swap(word, answer) else return cheapest
@@ -236,6 +241,8 @@ fn is_one_misreading(marks: [Mark], answer: Answer) -> Bool {
 
 // Returns none unless the answer is right but for two swapped letters of one sign.
 fn cut_around_swap(word: Word, answer: Answer) -> List<Cut>? {
+  claim if result is some(found) { is_division(found, word, answer) }
+
   swap_at = try find_swap(word.sounds(), answer)
   cuts = cut_like(word, answer, swapped(answer, swap_at).utf8_lossy())
   var end = 0
@@ -247,7 +254,7 @@ fn cut_around_swap(word: Word, answer: Answer) -> List<Cut>? {
     // "tus" for つ is also tu and an extra letter, which counts against no sign.
     (own, extra) = (cut.letters[..cut.letters.size - 1], cut.letters[cut.letters.size - 1..])
     if word.signs[at].spellings.has(own) {
-      halves = [Cut { letters: own, is_leftover: false }, Cut { letters: extra, is_leftover: true }]
+      halves = [Cut { ..cut, letters: own }, Cut { letters: extra, is_leftover: true }]
       return cuts[..at] + halves + cuts[at + 1..]
     }
   }
@@ -258,8 +265,7 @@ fn cut_around_swap(word: Word, answer: Answer) -> List<Cut>? {
 // Cuts the answer at the places where it's cheapest to cut `model`.
 fn cut_like(word: Word, answer: Answer, model: Answer) -> List<Cut> {
   require model.size == answer.size
-  claim result.flat_map(cut => cut.letters.bytes) == answer.bytes
-  claim result.count(cut => not cut.is_leftover) == word.signs.size
+  claim is_division(result, word, answer)
 
   steps = cheapest_steps(word, model)
   var cuts = List<Cut>(), at = 0, start = 0
