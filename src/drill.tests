@@ -66,6 +66,13 @@ test "a mistake is recorded against the sign that was misread, and no other" {
   expect drill.progress.readings.size == 2
 }
 
+test "swapped letters are wrong, but the word's other signs add to their runs" {
+  var drill = drill_of("ひよこ")
+  while drill.stage is :meeting(_) { drill.move_on() }
+  expect drill.submit("hiyoko") and not drill.submit("ihyoko")
+  expect [Kana.hi, Kana.yo, Kana.ko].map(sign => drill.progress.streak(sign)) == [0, 2, 2]
+}
+
 test "a sign that's misread is set back, even if it's read right later in the word" {
   var drill = drill_of("ももももも")
   drill.move_on()

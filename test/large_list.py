@@ -1,5 +1,5 @@
 #!/usr/bin/env python3
-"""Runs the built program, $PROGRAM, on a list the size of a large dictionary, and on one long word."""
+"""Runs the built program, $PROGRAM, on lists the size of a large dictionary, and on long words."""
 import fcntl
 import json
 import os
@@ -55,8 +55,19 @@ drill.press("?\r", "you typed")
 drill.press("\r+\r" * len(SIGNS) + "?\r", f"{len(SIGNS)} signs")
 assert len(drill.quit()) == len(SIGNS)
 
+drill = Drill("quoted", [f'"{word}","a ""good"" dog, puppy","n5"' for word in words])
+drill.press("\r" * 5, "Type how")
+drill.press("?\r", '"good"')
+drill.quit()
+
 drill = Drill("long", ["ねこ" * 100])
 drill.press("\r\r", "Type how")
 drill.press("neko" * 99 + "reko\r", "you typed")
 readings = drill.quit()
 assert readings["ね"][-1] == {"mistaken_for": "れ"} and set(readings["こ"]) == {"right"}, readings
+
+drill = Drill("swapped", ["ひよ" * 100])
+drill.press("\r\r", "Type how")
+drill.press("hiyo" * 99 + "ihyo\r", "you typed")
+readings = drill.quit()
+assert readings["ひ"][-1] == "garbled" and set(readings["よ"]) == {"right"}, readings
