@@ -1,24 +1,54 @@
 # Notes
 
+## Open questions
+- May a word come twice running across midnight? Say that ねこ ends a review, the card stays open
+  overnight, and then ね alone is due and no other word has it. The ticket puts an ordinary word
+  between, but that makes two words for one due sign, against rule 9. So in just that case, where
+  the only due sign doesn't have gap 0, the word comes again at once.
+
 ## Rules that must always hold
 1. I'm never asked to read a word with a sign that I haven't been shown.
 2. If I spell each sound in any of its listed ways, my answer is right. Otherwise it isn't.
 3. A mistake counts only against the signs that it affects.
 4. No other sign would have let me read more new words than the one that I'm taught next.
 5. I'm never stuck: there's always a word to read, and reading well brings every word of the list.
-6. What I've learned isn't lost, however the program stops.
+6. What I've learned, and when it's due, isn't lost, however the program stops.
 7. Every line of my list that isn't blank, a comment or a repeat is either read or reported as
    skipped.
+8. A sign's gap grows at most once a day, and only when it was due and I read it right, however often
+   I restart.
+9. No due sign that I can practice is passed over, and if I read well, the review takes no more words
+   than there are due signs.
 
 ## Other rules
 - There are 75 signs. が, ぱ and each of the small ゃ, ゅ, ょ and っ are introduced on their own.
 - When signs unlock equally many words, the one whose words are nearest to readable comes first. A
   sign that no word in the list has is never introduced.
-- A sign is learned after four right readings in a row. The next sign comes when the newest one is
-  learned and each of the others was right when last read, or while fewer than five words can be
-  read. A sign that's in no readable word holds nothing up.
-- Most words are chosen for a sign that needs work. The same word comes twice running only if it's
-  the only one.
+- A sign is learned after four right readings in a row. Outside a review, the next sign comes when
+  the newest one is learned and each of the others was right when last read, or while fewer than five
+  words can be read. A sign that's in no readable word holds nothing up.
+- Most ordinary words are chosen for a sign that needs work. The same word comes twice running only
+  if it's the only one, or as the open question says.
+- One answer sets a sign's gap once at most, and the sign is misread if it's marked so anywhere in the
+  word.
+- A review word is a readable word with a due sign, other than the one just answered. It has the most
+  urgent sign that those words have: the earliest due day comes first, but gap 0 comes last, again by
+  its day. Of such words it has the most different due signs, with ties at random. If there's none,
+  an ordinary word comes between, and shows the count too.
+- A due sign that's in no readable word stays due and is marked in the chart, but isn't counted.
+- The card after a review counts each due sign that she has answered since the program started, or
+  since the last card, once. One that had gap 0 in that time, even from an earlier run, isn't
+  remembered. With no such answer there's no card.
+- The count and the card's two sentences are whole from 40 columns by 12 rows up. The card names as
+  many forgotten signs as fit.
+- Past midnight, the word and the count on the screen stay until Enter. The chart and the line that
+  Esc leaves go by the new day at once.
+- Only Esc leaves a line about the review, and not if her latest progress can't be saved.
+- A due day more than 60 days ahead counts as today, but stays in the file until the sign is answered.
+  So a run with a clock that's far behind moves only the signs that she answers.
+- The signs of a progress file from before the schedule have gap 1, and are due on the day that it's
+  opened. That's saved with her first answer or lesson.
+- If her time zone isn't known to the machine, a notice says so, and days go by UTC.
 - Only a sign's last twelve readings are kept, so a mix-up is forgotten after that.
 - A sign that's misread anywhere in a word starts its run of right readings again, even if it's read
   right elsewhere in that word.
