@@ -1,0 +1,59 @@
+// The day on which each sign is due for review.
+import time
+import ./kana { Kana }
+import ./marking { Mark }
+
+// Days are counted from 1970-01-01.
+pub type Day = time.DayNumber
+
+// The calendar ends with the year 9999, and this goes on for one longest gap.
+pub type DueDay = Int where -719_528 <= it <= 2_932_896 + max_gap
+
+pub type Gap = Int where it is 0 | 1 | 2 | 4 | 8 | 16 | 32
+
+const max_gap = 32
+
+// Only a wrong clock leaves a due day that's further off than this.
+const max_days_ahead = 60
+
+pub data Slot { gap: Gap, due: DueDay }
+
+pub type Schedule { pub readonly slots: Map<Kana, Slot> = Map() }
+
+fn Slot.starting(today: Day, gap: Gap) -> Slot { Slot { gap, due: today + gap } }
+
+pub fn Slot.is_due(self, today: Day) -> Bool { @gap == 0 or @due <= today }
+
+fn next_gap(gap: Gap) -> Gap {
+  if gap == 0 { 1 } else { min(2 * gap, max_gap) }
+}
+
+fn Slot.after_answer(self, is_right: Bool, today: Day) -> Slot {
+  match (@is_due(today), is_right) {
+    (true, true) => Slot.starting(today, next_gap(@gap))
+    (true, false) => Slot.starting(today, 0)
+    (false, true) => self
+    (false, false) => Slot.starting(today, 1)
+  }
+}
+
+// The slot of a sign that she has met, as it counts today. One that has none was met before there
+// was a schedule.
+pub fn Schedule.slot(self, sign: Kana, today: Day) -> Slot {
+  slot = @slots.get(sign) else return Slot { gap: 1, due: today }
+  if slot.due > today + max_days_ahead { Slot { ..slot, due: today } } else { slot }
+}
+
+pub fn Schedule.is_due(self, sign: Kana, today: Day) -> Bool { @slot(sign, today).is_due(today) }
+
+pub fn Schedule.introduce(edit self, sign: Kana, today: Day) {
+  @slots[sign] = Slot.starting(today, 1)
+}
+
+// `marks` are those of one answer, which moves each sign once at most.
+pub fn Schedule.record(edit self, marks: [Mark], today: Day) {
+  for sign in Set.of(marks.map(mark => mark.sign)) {
+    is_right = marks.all(mark => mark.sign != sign or mark.reading is :right)
+    @slots[sign] = @slot(sign, today).after_answer(is_right, today)
+  }
+}
