@@ -1,6 +1,7 @@
 // The state of the interface, and what the keys do to it.
 import ./drill { Drill }
 import ./marking { Answer }
+import ./schedule { Day }
 import ./word { Word }
 
 pub data App {
@@ -24,19 +25,19 @@ pub fn App.type_char(edit self, char: Char) {
 
 pub fn App.erase(edit self) { @typed = @typed.first_bytes(max(@typed.size - 1, 0)) }
 
-pub fn App.enter(edit self) {
+pub fn App.enter(edit self, today: Day) {
   claim if old @drill.stage is not :reading(_) or old @typed.is_empty() {
     @drill.progress.keeps(old @drill.progress)
   }
 
   :reading(word) = copy @drill.stage else {
     @just_read = none
-    return @drill.move_on()
+    return @drill.move_on(today)
   }
 
   // One Enter too many after a lesson mustn't count against every sign of the next word.
   if @typed.is_empty() { return }
-  @just_read = if @drill.submit(@typed) { word } else { none }
+  @just_read = if @drill.submit(@typed, today) { word } else { none }
   @typed = ""
 }
 

@@ -6,13 +6,15 @@ import ./progress { Progress }
 import ./reference
 import ./word_list { built_in }
 
+const today = 0
+
 // Reads every word right, in each of its spellings by turns, until she has been asked them all.
 // Returns false if that takes more than `max_turns`.
 fn is_asked_every_word(words: List<Word>, progress: Progress, seed: Int, max_turns: Int) -> Bool {
   var app = App { drill: Drill.new(words, progress, seed) }, asked = Set<Text>()
   for turn in 0..max_turns {
     :reading(word) = copy app.drill.stage else {
-      app.enter()
+      app.enter(today)
       continue
     }
 
@@ -20,7 +22,7 @@ fn is_asked_every_word(words: List<Word>, progress: Progress, seed: Int, max_tur
     answer = answers[turn % answers.size]
     for key in answer.chars { app.type_char(key) }
     expect app.typed == answer
-    app.enter()
+    app.enter(today)
     expect app.just_read == word
 
     _ = asked.add("{word}")
@@ -33,8 +35,8 @@ fn is_asked_every_word(words: List<Word>, progress: Progress, seed: Int, max_tur
 fn progress_after(marks: [Mark]) -> Progress {
   var progress = Progress.new()
   for mark in marks {
-    progress.introduce(mark.sign)
-    progress.record([mark])
+    progress.introduce(mark.sign, today)
+    progress.record([mark], today)
   }
 
   progress

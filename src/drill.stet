@@ -6,6 +6,7 @@ import ./marking { Answer, Mark, Piece, divide }
 import ./order { gain, next_sign }
 import ./practice
 import ./progress { Progress, streak_to_learn }
+import ./schedule { Day }
 import ./word { Word }
 
 const recent_words_kept = 8
@@ -119,7 +120,7 @@ fn next_lesson(words: [Word], progress: Progress) -> Lesson? {
 }
 
 // Leaves a lesson or a correction. A sign counts as introduced only once she has left its lesson.
-pub fn Drill.move_on(edit self) {
+pub fn Drill.move_on(edit self, today: Day) {
   claim terminates
   claim never panics
   claim @stage is not :correcting(_, _)
@@ -130,7 +131,7 @@ pub fn Drill.move_on(edit self) {
 
   if @stage is :reading(_) { return }
   var progress = @progress
-  if @stage is :meeting(lesson) { progress.introduce(lesson.sign) }
+  if @stage is :meeting(lesson) { progress.introduce(lesson.sign, today) }
   self = Drill.resume(@words, progress, @recent, @rng)
 }
 
@@ -150,7 +151,7 @@ spec fn is_blamed(sign: Kana, pieces: [Piece]) -> Bool {
 }
 
 // Returns whether the answer is right. If it isn't, the next stage is its correction.
-pub fn Drill.submit(edit self, typed: Answer) -> Bool {
+pub fn Drill.submit(edit self, typed: Answer, today: Day) -> Bool {
   require @stage is :reading(_)
   claim if old @stage is :reading(word) { result == spells(word.sounds(), typed.bytes) }
   claim every sign: Kana { @progress.has_met(sign) == (old @progress).has_met(sign) }
@@ -197,13 +198,13 @@ pub fn Drill.submit(edit self, typed: Answer) -> Bool {
   recent = @recent.last_items(recent_words_kept - 1) + [word]
   var progress = @progress
   if is_right(word.sounds(), typed) {
-    progress.record(word.signs.map(sign => Mark { sign, reading: :right }))
+    progress.record(word.signs.map(sign => Mark { sign, reading: :right }), today)
     self = Drill.resume(@words, progress, recent, @rng)
     return true
   }
 
   pieces = divide(word, typed)
-  progress.record(pieces.filter_map(piece => piece.mark))
+  progress.record(pieces.filter_map(piece => piece.mark), today)
   self = Drill { ..self, progress, recent, stage: :correcting(word, pieces) }
   false
 }

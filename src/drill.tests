@@ -1,5 +1,7 @@
 import ./word_list { built_in }
 
+const today = 0
+
 fn drill_of(list: Str) -> Drill {
   Drill.new(word_list.parse(list.replace(" ", "\n")).words, Progress.new(), 1)
 }
@@ -14,7 +16,7 @@ fn answers_to_finish(words: Words, percent_wrong: Int, seed: Int) -> Int {
       :meeting(lesson) => {
         expect shown.add(lesson.sign)
         before = drill.readable_count
-        drill.move_on()
+        drill.move_on(today)
         expect drill.readable_count == before + lesson.unlocked
       }
       :reading(word) => {
@@ -23,10 +25,10 @@ fn answers_to_finish(words: Words, percent_wrong: Int, seed: Int) -> Int {
           if rng.below(100) < percent_wrong { "?" } else { sound.spellings[0] }
         })
 
-        expect drill.submit(spellings.join("")) == not spellings.has("?")
+        expect drill.submit(spellings.join(""), today) == not spellings.has("?")
         answers += 1
       }
-      :correcting(_, _) => drill.move_on()
+      :correcting(_, _) => drill.move_on(today)
     }
   }
 
@@ -49,18 +51,18 @@ test "any list can be finished" (picks: List<u16>, first: u16, seed: u8) {
 
 test "someone who gets everything wrong is given no more signs" {
   var drill = Drill.new(built_in.words, Progress.new(), 1)
-  while drill.stage is :meeting(_) { drill.move_on() }
+  while drill.stage is :meeting(_) { drill.move_on(today) }
   for _ in 0..50 {
-    expect not drill.submit("?")
-    drill.move_on()
+    expect not drill.submit("?", today)
+    drill.move_on(today)
     expect drill.stage is :reading(_)
   }
 }
 
 test "a mistake is recorded against the sign that was misread, and no other" {
   var drill = drill_of("ねこ")
-  while drill.stage is :meeting(_) { drill.move_on() }
-  expect not drill.submit("reko")
+  while drill.stage is :meeting(_) { drill.move_on(today) }
+  expect not drill.submit("reko", today)
   expect drill.progress.readings[:ne] == [:mistaken_for(:re)]
   expect drill.progress.readings[:ko] == [:right]
   expect drill.progress.readings.size == 2
@@ -68,26 +70,26 @@ test "a mistake is recorded against the sign that was misread, and no other" {
 
 test "swapped letters are wrong, but the word's other signs add to their runs" {
   var drill = drill_of("ひよこ")
-  while drill.stage is :meeting(_) { drill.move_on() }
-  expect drill.submit("hiyoko") and not drill.submit("ihyoko")
+  while drill.stage is :meeting(_) { drill.move_on(today) }
+  expect drill.submit("hiyoko", today) and not drill.submit("ihyoko", today)
   expect [Kana.hi, Kana.yo, Kana.ko].map(sign => drill.progress.streak(sign)) == [0, 2, 2]
 }
 
 test "a sign that's misread is set back, even if it's read right later in the word" {
   var drill = drill_of("ももももも")
-  drill.move_on()
-  expect drill.submit("momomomomo") and drill.progress.has_learned(:mo)
-  expect not drill.submit("mamomomomo")
+  drill.move_on(today)
+  expect drill.submit("momomomomo", today) and drill.progress.has_learned(:mo)
+  expect not drill.submit("mamomomomo", today)
   expect drill.progress.streak(:mo) == 0 and drill.progress.times_mistaken(:mo, :ma) == 1
 }
 
 test "skipping ahead offers the next sign, if there is one" {
   var drill = drill_of("あ ああ あああ ああああ あああああ い")
-  drill.move_on()
+  drill.move_on(today)
   expect drill.stage is :reading(_)
   drill.skip_ahead()
   expect drill.stage is :meeting(Lesson { sign: :i, unlocked: 1, .. })
-  drill.move_on()
+  drill.move_on(today)
   drill.skip_ahead()
   expect drill.stage is :reading(_)
 }

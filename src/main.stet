@@ -1,4 +1,4 @@
-// kana [--words FILE] [--data FOLDER]
+// kana [--words FILE] [--data FOLDER] [--today YYYY-MM-DD]
 //
 // A drill for reading hiragana, which fills the terminal.
 import cli
@@ -7,8 +7,11 @@ import json
 import screen_io { ScreenIo }
 import system
 import terminal
+import time { Date }
+import zone { Zone }
 import extra/term_ui as ui
 import ./app { App }
+import ./calendar { Calendar }
 import ./drill { Drill }
 import ./progress { Progress }
 import ./storage
@@ -19,9 +22,12 @@ import ./word_list { WordList }
 data Options {
   words: cli.File?,   // practice this list, which has a word and its meaning on each line
   folder: cli.File?,  // keep your progress here, and not under your home folder
+  today: Date?,       // take this as today's date
 }
 
-Options is cli.Cli { words as "--words FILE", folder as "--data FOLDER" }
+Options is cli.Cli {
+  words as "--words FILE", folder as "--data FOLDER", today as "--today YYYY-MM-DD"
+}
 
 // How long the program has to finish after a signal such as SIGTERM.
 const time_to_stop = 5s
@@ -57,13 +63,13 @@ fn autosave(folder: Path, edit state: State) {
 }
 
 // Takes over the terminal, runs the view until it ends, and then puts the terminal back.
-fn run_on_screen(folder: Path, edit state: State) -> ui.Ending {
+fn run_on_screen(folder: Path, calendar: Calendar, edit state: State) -> ui.Ending {
   (ending, received) = terminal.full_screen(time_to_stop, screen => with ScreenIo = screen.io() {
     // Without the mouse, she can select a word and copy it.
     options = ui.Options { uses_mouse: false }
     ui.run(edit state, options, (edit draft, edit provider) => with ui.View = edit provider {
       autosave(folder, edit draft)
-      view.show(edit draft.app)
+      view.show(edit draft.app, calendar.today())
     })
   }) catch e {
     fail Failure { message: "can't use the terminal: {e}" }
@@ -85,6 +91,16 @@ fn import_words(path: Path) -> WordList {
   list
 }
 
+// Also returns a notice, which is empty if all is well.
+fn choose_calendar(today: Date?) -> (Calendar, Text) {
+  if today is some(date) { return (:fixed(date), "") }
+  home = zone.local(system.time_zone()) catch _ {
+    return (:local(Zone.new_utc()), "Your time zone isn't known, so days go by UTC. ")
+  }
+
+  (:local(home), "")
+}
+
 fn run(options: Options) -> ui.Ending {
   list = if options.words is some(file) { import_words(file.path()) } else { word_list.built_in }
   folder = options.folder?.path()
@@ -98,7 +114,7 @@ fn run(options: Options) -> ui.Ending {
     }
   }
 
-  progress = storage.load(folder) catch e {
+  var progress = storage.load(folder) catch e {
     fail Failure {
       message: match e {
         json.Error(reason) => "{storage.file_in(folder).display()} is damaged: {reason}"
@@ -107,13 +123,15 @@ fn run(options: Options) -> ui.Ending {
     }
   }
 
+  (calendar, zone_notice) = choose_calendar(options.today)
+  progress.schedule_older_signs(calendar.today())
   app = App {
     drill: Drill.new(list.words, progress, Random.below(1 << 62)),
-    notice: list.describe_skipped(),
+    notice: zone_notice + list.describe_skipped(),
   }
 
   var state = State { app, last_tried: progress }
-  ending = run_on_screen(folder, edit state)
+  ending = run_on_screen(folder, calendar, edit state)
   if state.is_unsaved or state.app.drill.progress != state.last_tried {
     storage.save(folder, state.app.drill.progress) catch e {
       fail Failure { message: "your latest progress isn't saved: {e}" }

@@ -2,6 +2,7 @@
 import sockets { FakeSignals }
 import system { FakeDisk, FakeEnv, FakeLog, FakeStdin, FakeStdout }
 import unix { FakeTerminal }
+import ./kana { Kana }
 import ./word
 
 with Env = FakeEnv { vars: Map(), arguments: ["--data", "mine"] },
@@ -67,7 +68,13 @@ test "a full disk is reported on the screen, and again at the end" {
 
 test "a damaged file is left alone" {
   run_as_written()
-  damaged = each("", "shopping list", `{"readings":{"ア":[]}}`, `{"newer":1}`)
+  damaged = each(
+    "",
+    "shopping list",
+    `{"readings":{"ア":[]}}`,
+    `{"newer":1}`,
+    `{"readings":{"あ":[]},"schedule":{"slots":{"あ":{"gap":3,"due":0}}}}`,
+  )
   Fs.files["mine/progress.json"] = copy damaged.bytes
   expect main() == 1 and Fs.files["mine/progress.json"] == damaged
   expect Log.lines.any(line => line.contains("is damaged"))
@@ -106,4 +113,68 @@ test "a list that can't be used is refused, with the reason" {
   )
   use_list(contents)
   expect main() == 1 and Log.lines.any(line => line.contains(reason))
+}
+
+// The sign's gap and due day, as they're saved.
+fn saved_slot(sign: Kana) -> Text {
+  slot = storage.load("mine").schedule.slots[sign]
+  "{slot.gap} {Date.from_day_number(slot.due)}"
+}
+
+// Runs the program, types the keys and quits.
+fn visit(keys: Str, after: Duration = 1s) {
+  Stdin.after(after, keys)
+  Stdin.after(after + 1s, "\x1b")
+  expect main() == 0
+}
+
+// The clock starts just after 09:00 UTC on 2027-03-01.
+test "today is the date in her time zone" {
+  run_as_written()
+  (rule, slot) = each(("UTC", "1 2027-03-02"), ("HST10", "1 2027-03-01"))
+  Env.vars["TZ"] = rule
+  visit("\r")
+  expect saved_slot(:ha) == slot
+}
+
+test "an unknown time zone brings a notice, and days go by UTC" {
+  run_as_written()
+  Env.vars["TZ"] = "Atlantis/Harbor"
+  visit("\r")
+  expect Stdout.out.contains("days go by UTC") and saved_slot(:ha) == "1 2027-03-02"
+}
+
+test "a lesson that's left after midnight counts for the new day" {
+  run_as_written()
+  Env.vars["TZ"] = "JST-9"
+  Stdin.after(5h, "\r")
+  visit("\r", after: 6h)
+  expect saved_slot(:ha) == "1 2027-03-02" and saved_slot(:i) == "1 2027-03-03"
+}
+
+test "--today fixes the date" {
+  run_as_written()
+  Env.arguments += ["--today", "2028-02-28"]
+  visit("\r", after: 48h)
+  expect saved_slot(:ha) == "1 2028-02-29"
+}
+
+const older_file = `{"readings":{"こ":["right"],"ね":[{"mistaken_for":"れ"}],"あ":["skipped"]}}`
+
+test "a bad date is refused, with her progress untouched" {
+  run_as_written()
+  Fs.files["mine/progress.json"] = copy older_file.bytes
+  Env.arguments += ["--today", each("2027-02-30", "2027-3-1", "2027-03-01x", "today", "")]
+  expect main() == 2 and Fs.files["mine/progress.json"] == older_file
+}
+
+test "an older file loses nothing, and its signs have gap 1 and are due today" {
+  run_as_written()
+  Fs.files["mine/progress.json"] = copy older_file.bytes
+  use_list("ねこ")
+  visit("neko\r")
+  expect saved_slot(:ne) == "2 2027-03-03" and saved_slot(:a) == "1 2027-03-01"
+  expect Fs.files["mine/progress.json"].contains(
+    `{"こ":["right","right"],"ね":[{"mistaken_for":"れ"},"right"],"あ":["skipped"]}`
+  )
 }

@@ -4,7 +4,7 @@ import ./word_list { built_in }
 fn full_order(words: [Word]) -> List<Kana> {
   var progress = Progress.new(), order = List<Kana>()
   while next_sign(words, progress) is some(sign) {
-    progress.introduce(sign)
+    progress.introduce(sign, 0)
     order.push(sign)
   }
 

@@ -2,11 +2,13 @@ import random
 import ./marking { Mark, Reading }
 import ./word_list
 
+const today = 0
+
 fn list(text: Str) -> List<Word> { word_list.parse(text.replace(" ", "\n")).words }
 
 fn Progress.repeat(edit self, times: Int, sign: Kana, reading: Reading) {
-  @introduce(sign)
-  for _ in 0..times { @record([Mark { sign, reading }]) }
+  @introduce(sign, today)
+  for _ in 0..times { @record([Mark { sign, reading }], today) }
 }
 
 // The signs are introduced in this order.
@@ -44,14 +46,14 @@ test "an older sign that's missed has to be read right once" {
 
 test "a sign with no word yet holds nothing up, and nor do too few words" {
   var progress = having_learned("あいえおう")
-  progress.introduce(:ka)
+  progress.introduce(:ka, today)
   expect is_ready_for_more(list("あい あお いえ え あう"), progress)
   expect is_ready_for_more(list("か あか いか かい"), progress)
 }
 
 test "a new sign gets most of the turns, and the old ones still get some" {
   var progress = having_learned("あいうえ")
-  progress.introduce(:o)
+  progress.introduce(:o, today)
   words = list("あ い う え お")
   expect turns_for(:o, words, progress) > 700 and turns_for(:a, words, progress) > 20
 }

@@ -1,8 +1,9 @@
-// What the learner has been shown, and how she has read each sign lately.
+// What the learner has been shown, how she has read each sign lately, and when it's due.
 import json { Json }
 import ./kana { Kana }
 import ./lookalikes { are_alike }
 import ./marking { Mark, Reading }
+import ./schedule { Day, Schedule }
 import ./word { Word }
 
 // A sign is learned when it has been read right this many times in a row.
@@ -12,7 +13,10 @@ pub const streak_to_learn = 4
 const readings_kept = 12
 
 // `readings` has each sign that's been introduced, in that order, with its latest reading last.
-pub type Progress { pub readonly readings: Map<Kana, List<Reading>> = Map() }
+pub type Progress {
+  pub readonly readings: Map<Kana, List<Reading>> = Map(),
+  pub readonly schedule: Schedule = Schedule.new(),
+}
 
 pub Progress is Json { is_saved = true }
 
@@ -36,17 +40,24 @@ pub spec fn Progress.keeps(self, earlier: Progress) -> Bool {
   }
 }
 
-pub fn Progress.introduce(edit self, sign: Kana) {
+pub fn Progress.introduce(edit self, sign: Kana, today: Day) {
   claim @keeps(old self)
   claim (old self).has_met(sign) or @streak(sign) == 0
   claim every other: Kana {
     @has_met(other) == (other == sign or (old self).has_met(other))
   }
 
-  if not @has_met(sign) { @readings[sign] = [] }
+  if @has_met(sign) { return }
+  @readings[sign] = []
+  @schedule.introduce(sign, today)
 }
 
-pub fn Progress.record(edit self, marks: [Mark]) {
+// The signs of a file from before the schedule are due today. This keeps that day for later runs.
+pub fn Progress.schedule_older_signs(edit self, today: Day) {
+  for sign in @readings.keys() { @schedule.adopt(sign, today) }
+}
+
+pub fn Progress.record(edit self, marks: [Mark], today: Day) {
   require marks.all(mark => @has_met(mark.sign))
   claim every sign: Kana { @has_met(sign) == (old self).has_met(sign) }
 
@@ -92,6 +103,8 @@ pub fn Progress.record(edit self, marks: [Mark]) {
 
     if mark.reading is not :right { @add_reading(mark) }
   }
+
+  @schedule.record(marks, today)
 }
 
 fn Progress.add_reading(edit self, mark: Mark) {

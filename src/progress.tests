@@ -1,11 +1,13 @@
+const today = 0
+
 fn having_met(signs: [Kana]) -> Progress {
   var progress = Progress.new()
-  for sign in signs { progress.introduce(sign) }
+  for sign in signs { progress.introduce(sign, today) }
   progress
 }
 
 fn Progress.repeat(edit self, times: Int, sign: Kana, reading: Reading) {
-  for _ in 0..times { @record([Mark { sign, reading }]) }
+  for _ in 0..times { @record([Mark { sign, reading }], today) }
 }
 
 test "a word can be read once all of its signs have been introduced" {

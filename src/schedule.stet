@@ -1,4 +1,5 @@
 // The day on which each sign is due for review.
+import json { Json }
 import time
 import ./kana { Kana }
 import ./marking { Mark }
@@ -20,6 +21,8 @@ pub data Slot { gap: Gap, due: DueDay }
 
 pub type Schedule { pub readonly slots: Map<Kana, Slot> = Map() }
 
+pub Schedule is Json
+
 fn Slot.starting(today: Day, gap: Gap) -> Slot { Slot { gap, due: today + gap } }
 
 pub fn Slot.is_due(self, today: Day) -> Bool { @gap == 0 or @due <= today }
@@ -37,6 +40,8 @@ fn Slot.after_answer(self, is_right: Bool, today: Day) -> Slot {
   }
 }
 
+pub fn Schedule.new() -> Schedule { Schedule {} }
+
 // The slot of a sign that she has met, as it counts today. One that has none was met before there
 // was a schedule.
 pub fn Schedule.slot(self, sign: Kana, today: Day) -> Slot {
@@ -48,6 +53,11 @@ pub fn Schedule.is_due(self, sign: Kana, today: Day) -> Bool { @slot(sign, today
 
 pub fn Schedule.introduce(edit self, sign: Kana, today: Day) {
   @slots[sign] = Slot.starting(today, 1)
+}
+
+// Gives the sign its slot for good, if it was met before there was a schedule.
+pub fn Schedule.adopt(edit self, sign: Kana, today: Day) {
+  if not @slots.has(sign) { @slots[sign] = @slot(sign, today) }
 }
 
 // `marks` are those of one answer, which moves each sign once at most.

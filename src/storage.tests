@@ -70,6 +70,10 @@ fn start_on_one_word() -> HostProcess {
   process
 }
 
+// How the file ends on the first day. Day 20879 is 2027-03-02.
+const first_schedule =
+  `"schedule":{"slots":{"こ":{"gap":1,"due":20879},"ね":{"gap":1,"due":20879}}}}`
+
 fn saved() -> Text { read_file("mine/progress.json") else "" }
 
 test "every answer that the screen has shown survives, and the next run adds to it" with scenarios {
@@ -84,7 +88,8 @@ test "every answer that the screen has shown survives, and the next run adds to 
     press(start_on_one_word(), "ne?\r", "you typed")
     expect saved()
       == `{"readings":{"こ":["right","right","skipped"],`
-        + `"ね":["right",{"mistaken_for":"れ"},"right"]}}`
+        + `"ね":["right",{"mistaken_for":"れ"},"right"]},`
+        + first_schedule
   })
 }
 
@@ -93,7 +98,7 @@ test "a save that failed is made good by the next answer, or on stopping" with s
     drill = start_on_one_word()
     set_disk_fault(:full)
     press(drill, "reko\r", "isn't saved")
-    expect saved() == `{"readings":{"こ":[],"ね":[]}}`
+    expect saved() == `{"readings":{"こ":[],"ね":[]},` + first_schedule
 
     set_disk_fault(:ok)
     match each("answer", "escape", "interrupt", "hang up") {

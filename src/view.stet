@@ -5,6 +5,7 @@ import ./app { App }
 import ./chart
 import ./correction
 import ./lesson
+import ./schedule { Day }
 import ./styles { accent, good, muted, strong, warning }
 import ./word { Word }
 
@@ -13,8 +14,8 @@ const min_height_for_gaps = 18
 const max_notice_height = 3
 
 // This runs several times for each key, so it changes the state only inside a handler.
-pub fn show(edit app: App) {
-  handle_keys(edit app)
+pub fn show(edit app: App, today: Day) {
+  handle_keys(edit app, today)
   ui.column(height: :fill, padding: (2, 0), () => {
     header(app)
     ui.with_size((width, height) => {
@@ -37,7 +38,7 @@ pub fn show(edit app: App) {
   })
 }
 
-fn handle_keys(edit app: App) {
+fn handle_keys(edit app: App, today: Day) {
   ui.intercept_keys(event => {
     app.notice.clear()
     if event is :key(:char(char), :plain) and not app.is_chart_open { app.type_char(char) }
@@ -50,7 +51,7 @@ fn handle_keys(edit app: App) {
   }
 
   is_reading = app.drill.stage is :reading(_)
-  if ui.is_pressed(:enter, help: if is_reading { "check" } else { "go on" }) { app.enter() }
+  if ui.is_pressed(:enter, help: if is_reading { "check" } else { "go on" }) { app.enter(today) }
 
   // Some terminals send Ctrl-H for Backspace.
   if ui.is_pressed(:backspace) or ui.is_pressed(:char('h'), mods: :ctrl) { app.erase() }

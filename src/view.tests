@@ -5,12 +5,17 @@ import ./progress { Progress }
 import ./reference
 import ./word_list
 
+const today = 0
+
 type Player { app: App, session: ui.Session }
 
 // She has met these signs already.
 fn Player.new(list: Str, met: Str = "", size: (Int, Int) = (80, 24)) -> Player {
   var progress = Progress.new()
-  for glyph in met.chars { progress.introduce(Kana.of(glyph) else panic("not a sign")) }
+  for glyph in met.chars {
+    progress.introduce(Kana.of(glyph) else panic("not a sign"), today)
+  }
+
   drill = Drill.new(word_list.parse(list).words, progress, 1)
   Player { app: App { drill }, session: ui.Session.new(size) }
 }
@@ -18,7 +23,7 @@ fn Player.new(list: Str, met: Str = "", size: (Int, Int) = (80, 24)) -> Player {
 // Returns the text on the screen after these keys.
 fn Player.press(edit self, keys: Str) -> Text {
   @session.send_keys(keys)
-  @session.render((edit provider) => with ui.View = edit provider { show(edit @app) }).text()
+  @session.render((edit provider) => with ui.View = edit provider { show(edit @app, today) }).text()
 }
 
 fn Player.signs_set_back(self) -> Text {
