@@ -11,7 +11,7 @@ const today = 0
 // Reads every word right, in each of its spellings by turns, until she has been asked them all.
 // Returns false if that takes more than `max_turns`.
 fn is_asked_every_word(words: List<Word>, progress: Progress, seed: Int, max_turns: Int) -> Bool {
-  var app = App { drill: Drill.new(words, progress, seed) }, asked = Set<Text>()
+  var app = App { drill: Drill.new(words, progress, today, seed) }, asked = Set<Text>()
   for turn in 0..max_turns {
     :reading(word) = copy app.drill.stage else {
       app.enter(today)

@@ -6,6 +6,7 @@ import ./marking { Answer, Mark, Piece, divide }
 import ./order { gain, next_sign }
 import ./practice
 import ./progress { Progress, streak_to_learn }
+import ./review
 import ./schedule { Day }
 import ./word { Word }
 
@@ -24,6 +25,8 @@ pub type Drill {
   pub readonly progress: Progress,
   pub readonly stage: Stage,
   pub readonly readable_count: Size,
+  // How many due signs she could practice when the word was chosen. It's 0 outside a review.
+  pub readonly left_to_review: Size,
   recent: List<Word>,
   rng: Rng,
 }
@@ -41,8 +44,10 @@ pub type Drill {
     lesson.unlocked == gain(lesson.sign, @words.value, @progress)
   }
 
-  // She isn't kept on words that she has mastered, while others are still out of reach.
-  claim if @stage is :reading(_) { not is_overdue(@words.value, @progress) }
+  // Only a review keeps her on words that she has mastered, while others are still out of reach.
+  claim if @stage is :reading(_) and @left_to_review == 0 {
+    not is_overdue(@words.value, @progress)
+  }
   claim every method { @words.value == old @words.value }
 
   // No sign is ever forgotten, and only an answer changes the readings so far.
@@ -76,34 +81,39 @@ spec fn is_overdue(words: [Word], progress: Progress) -> Bool {
   }
 }
 
-pub fn Drill.new(take words: Words, take progress: Progress, seed: Int) -> Drill {
+pub fn Drill.new(take words: Words, take progress: Progress, today: Day, seed: Int) -> Drill {
   claim terminates
   claim never panics
   claim result.words.value == old words
   claim identical(result.progress, old progress)
 
-  Drill.resume(Frozen.of(words), progress, [], random.new(seed))
+  Drill.resume(Frozen.of(words), progress, [], random.new(seed), today)
 }
 
-// Carries on with a new sign if she's ready for one, and otherwise with a word.
+// Carries on with the review, or else with a new sign if she's ready for one, or else with a word.
 fn Drill.resume(
   take words: Frozen<Words>,
   take progress: Progress,
   take recent: List<Word>,
   take rng: Rng,
+  today: Day,
 ) -> Drill {
   claim identical(result.progress, old progress)
   claim result.stage is not :correcting(_, _)
 
   readable = words.value.filter(word => progress.can_read(word))
-  is_due = practice.is_ready_for_more(readable, progress)
-  stage: Stage = if is_due and next_lesson(words.value, progress) is some(lesson) {
+  left_to_review = review.signs_left(readable, progress, today).size
+  is_ready = left_to_review == 0 and practice.is_ready_for_more(readable, progress)
+  stage: Stage = if left_to_review > 0
+      and review.choose_word(readable, recent.last(), progress, today, edit rng) is some(word) {
+    :reading(word)
+  } else if is_ready and next_lesson(words.value, progress) is some(lesson) {
     :meeting(lesson)
   } else {
     :reading(practice.choose_word(readable, recent, progress, edit rng))
   }
 
-  Drill { words, progress, stage, readable_count: readable.size, recent, rng }
+  Drill { words, progress, stage, readable_count: readable.size, left_to_review, recent, rng }
 }
 
 fn next_lesson(words: [Word], progress: Progress) -> Lesson? {
@@ -132,7 +142,7 @@ pub fn Drill.move_on(edit self, today: Day) {
   if @stage is :reading(_) { return }
   var progress = @progress
   if @stage is :meeting(lesson) { progress.introduce(lesson.sign, today) }
-  self = Drill.resume(@words, progress, @recent, @rng)
+  self = Drill.resume(@words, progress, @recent, @rng, today)
 }
 
 // Offers the next sign now, for someone who already knows the ones so far.
@@ -199,7 +209,7 @@ pub fn Drill.submit(edit self, typed: Answer, today: Day) -> Bool {
   var progress = @progress
   if is_right(word.sounds(), typed) {
     progress.record(word.signs.map(sign => Mark { sign, reading: :right }), today)
-    self = Drill.resume(@words, progress, recent, @rng)
+    self = Drill.resume(@words, progress, recent, @rng, today)
     return true
   }
 

@@ -3,13 +3,13 @@ import ./word_list { built_in }
 const today = 0
 
 fn drill_of(list: Str) -> Drill {
-  Drill.new(word_list.parse(list.replace(" ", "\n")).words, Progress.new(), 1)
+  Drill.new(word_list.parse(list.replace(" ", "\n")).words, Progress.new(), today, 1)
 }
 
 // Plays until every word can be read, misreading this share of the sounds. Returns how many answers
 // that took. It keeps its own list of the signs that it has been shown.
 fn answers_to_finish(words: Words, percent_wrong: Int, seed: Int) -> Int {
-  var drill = Drill.new(words, Progress.new(), seed), rng = random.new(seed + 1)
+  var drill = Drill.new(words, Progress.new(), today, seed), rng = random.new(seed + 1)
   var shown = Set<Kana>(), answers = 0
   while drill.readable_count < words.size and answers < 5000 {
     match copy drill.stage {
@@ -50,7 +50,7 @@ test "any list can be finished" (picks: List<u16>, first: u16, seed: u8) {
 }
 
 test "someone who gets everything wrong is given no more signs" {
-  var drill = Drill.new(built_in.words, Progress.new(), 1)
+  var drill = Drill.new(built_in.words, Progress.new(), today, 1)
   while drill.stage is :meeting(_) { drill.move_on(today) }
   for _ in 0..50 {
     expect not drill.submit("?", today)

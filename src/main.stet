@@ -124,9 +124,10 @@ fn run(options: Options) -> ui.Ending {
   }
 
   (calendar, zone_notice) = choose_calendar(options.today)
-  progress.schedule_older_signs(calendar.today())
+  today = calendar.today()
+  progress.schedule_older_signs(today)
   app = App {
-    drill: Drill.new(list.words, progress, Random.below(1 << 62)),
+    drill: Drill.new(list.words, progress, today, Random.below(1 << 62)),
     notice: zone_notice + list.describe_skipped(),
   }
 

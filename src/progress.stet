@@ -27,6 +27,10 @@ pub fn Progress.new() -> Progress { Progress {} }
 
 pub fn Progress.has_met(self, sign: Kana) -> Bool { @readings.has(sign) }
 
+pub fn Progress.is_due(self, sign: Kana, today: Day) -> Bool {
+  @has_met(sign) and @schedule.is_due(sign, today)
+}
+
 pub fn Progress.can_read(self, word: Word) -> Bool {
   claim result == every sign in word.signs { @readings.has(sign) }
 

@@ -27,6 +27,9 @@ fn Slot.starting(today: Day, gap: Gap) -> Slot { Slot { gap, due: today + gap } 
 
 pub fn Slot.is_due(self, today: Day) -> Bool { @gap == 0 or @due <= today }
 
+// The most urgent is the lowest. Gap 0 goes last, so that the correction has time to fade.
+pub fn Slot.urgency(self) -> (Bool, Int) { (@gap == 0, @due) }
+
 fn next_gap(gap: Gap) -> Gap {
   if gap == 0 { 1 } else { min(2 * gap, max_gap) }
 }

@@ -84,7 +84,7 @@ fn stage(app: App, width: Int) {
 
   match app.drill.stage {
     :meeting(offer) => lesson.show(offer, app.drill.progress, width)
-    :reading(word) => question(word, app.typed)
+    :reading(word) => question(word, app.typed, app.drill.left_to_review)
     :correcting(word, pieces) => correction.show(word, pieces, app.drill.progress, width)
   }
 }
@@ -97,8 +97,9 @@ fn praise(word: Word) {
   ui.styled_text(runs, wraps: false, align: :center)
 }
 
-fn question(word: Word, typed: Str) {
-  ui.label("")
+fn question(word: Word, typed: Str, left_to_review: Size) {
+  count = "Review: {left_to_review.with_noun("sign", "signs")} left"
+  ui.label(if left_to_review > 0 { count } else { "" }, style: muted, align: :center)
   ui.text(word.signs.map(sign => "{sign}").join(" "), style: strong, align: :center)
   ui.text("{typed}_", style: accent, align: :center)
   ui.text("Type how it sounds. Put ? for a sign that you don't know.", style: muted, align: :center)

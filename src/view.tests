@@ -16,7 +16,7 @@ fn Player.new(list: Str, met: Str = "", size: (Int, Int) = (80, 24)) -> Player {
     progress.introduce(Kana.of(glyph) else panic("not a sign"), today)
   }
 
-  drill = Drill.new(word_list.parse(list).words, progress, 1)
+  drill = Drill.new(word_list.parse(list).words, progress, today, 1)
   Player { app: App { drill }, session: ui.Session.new(size) }
 }
 

@@ -1,0 +1,235 @@
+// These tests use the keys and read the screen. Their dates are in 2027.
+import json
+import time { Date }
+import extra/term_ui as ui
+import ./app { App }
+import ./drill { Drill }
+import ./view
+import ./word_list
+
+const usual_list = "ねこ いぬ うみ"
+
+type Learner { app: App, session: ui.Session, today: Day }
+
+fn day(date: Str) -> Day {
+  (Date.parse("2027-{date}") else panic("not a date")).day_number()
+}
+
+fn Learner.new(words: List<Word>, progress: Progress, today: Day, seed: Int) -> Learner {
+  app = App { drill: Drill.new(words, progress, today, seed) }
+  Learner { app, session: ui.Session.new((80, 24)), today }
+}
+
+fn words_of(list: Str) -> List<Word> { word_list.parse(list.replace(" ", "\n")).words }
+
+// Starts again from what would be saved.
+fn Learner.restart(edit self, date: Str, list: Str = usual_list) {
+  progress = json.decode_saved<Progress>(json.encode(@app.drill.progress))
+  self = Learner(words_of(list), progress, day(date), Random.below(1000))
+}
+
+// Returns the text on the screen after these keys.
+fn Learner.press(edit self, keys: Str = "") -> Text {
+  @session.send_keys(keys)
+  @session
+    .render((edit provider) => with ui.View = edit provider { view.show(edit @app, @today) })
+    .text()
+}
+
+fn Learner.asked(self) -> Word {
+  :reading(word) = @app.drill.stage else panic("no word is being asked")
+  word
+}
+
+fn Learner.answer(edit self) -> Text { @press("{@asked().usual_spelling()}\r") }
+
+// Reads other words right until this one is asked, and then types her answer to it.
+fn Learner.answer_to(edit self, glyphs: Str, typed: Str) -> Text {
+  while "{@asked()}" != glyphs { _ = @answer() }
+  @press("{typed}\r")
+}
+
+// What follows "Review: " on the screen.
+fn Learner.count(edit self) -> Text? {
+  @press().lines().filter_map(line => "{try line.trim().strip_prefix("Review: ")}").first()
+}
+
+// Reads right until the review ends. Returns the words that it took.
+fn Learner.review(edit self) -> Text {
+  var asked = List<Text>()
+  while @count() is not none {
+    asked.push("{@asked()}")
+    _ = @answer()
+  }
+
+  asked.join(" ")
+}
+
+fn Learner.due_on(self, date: Str) -> Text {
+  slots = @app.drill.progress.schedule.slots
+  word.glyphs(Kana.all.filter(sign => slots.get(sign)?.due == day(date)))
+}
+
+fn after_first_day() -> Learner {
+  var learner = Learner(words_of(usual_list), Progress.new(), day("03-01"), 1)
+  _ = learner.press("\r".repeat(6))
+  for _ in 0..20 { expect not learner.answer().contains("Review") }
+  learner
+}
+
+fn after_reviews(dates: [Str]) -> Learner {
+  var learner = after_first_day()
+  for date in dates {
+    learner.restart(date)
+    expect learner.review().words().count() == 3
+  }
+
+  learner
+}
+
+test "there's no review on the first day, even after a restart" {
+  var learner = after_first_day()
+  learner.restart("03-01")
+  expect not learner.press().contains("Review") and learner.due_on("03-02") == "いうこぬねみ"
+}
+
+test "the next day each word comes once, and more answers don't move the signs again" {
+  var learner = after_first_day(), asked = Set<Text>()
+  learner.restart("03-02")
+  for left in [6, 4, 2] {
+    expect learner.count() == "{left} signs left" and asked.add("{learner.asked()}")
+    _ = learner.answer()
+  }
+
+  for _ in 0..20 { expect not learner.answer().contains("Review") }
+  expect learner.due_on("03-04") == "いうこぬねみ"
+}
+
+test "the gaps double, up to 32 days" {
+  var learner = after_reviews(["03-02"])
+  for date in ["03-04", "03-08", "03-16", "04-01", "05-03", "06-04"] {
+    expect learner.due_on(date) == "いうこぬねみ"
+    learner.restart(date)
+    expect learner.review().words().count() == 3
+  }
+}
+
+test "a missed word comes back after the others, and never twice running" (seed: u8) {
+  var learner =
+    Learner(words_of(usual_list), after_reviews(["03-02"]).app.drill.progress, day("03-10"), seed)
+  _ = learner.answer_to("ねこ", "reko")
+  _ = learner.press("\r")
+  others_left = learner.due_on("03-04").char_count() / 2
+  rest = learner.review()
+  expect rest.ends_with("ねこ") and rest.count("ねこ") == 1
+  expect rest.words().count() == max(others_left, 1) + 1
+  expect learner.due_on("03-11") == "ね" and learner.due_on("03-14") == "いうこぬみ"
+}
+
+test "a restart just after a miss changes no day" {
+  var learner = after_reviews(["03-02"])
+  learner.restart("03-10")
+  _ = learner.answer_to("ねこ", "reko")
+  learner.restart("03-10")
+  expect learner.review().ends_with("ねこ")
+  expect learner.due_on("03-11") == "ね" and learner.due_on("03-14") == "いうこぬみ"
+}
+
+fn after_miss_between_reviews() -> Learner {
+  var learner = after_reviews(["03-02", "03-04"])
+  learner.restart("03-05")
+  expect learner.count() is none
+  _ = learner.answer_to("いぬ", "inuu")
+  expect not learner.press("\r").contains("Review") and learner.due_on("03-08") == "いうこぬねみ"
+  _ = learner.answer_to("うみ", "?mi")
+  expect not learner.press("\r").contains("Review")
+  learner
+}
+
+test "a sign that's missed between reviews is due the next day" {
+  learner = after_miss_between_reviews()
+  expect learner.due_on("03-06") == "う" and learner.due_on("03-08") == "いこぬねみ"
+}
+
+test "the most urgent sign comes first, and then the word with the most due signs" {
+  var learner = after_first_day()
+  learner.restart("03-02", "{usual_list} こいぬ")
+  expect learner.review() == "こいぬ うみ ねこ"
+
+  learner = after_miss_between_reviews()
+  learner.restart("03-08", "{usual_list} こいぬ")
+  expect learner.review() == "うみ こいぬ ねこ"
+}
+
+test "a sign that a word repeats counts once, and ties fall at random" {
+  progress = after_first_day().app.drill.progress
+  words = words_of("ねねね いぬ うみ")
+  firsts = List.filled_by(20, seed => "{Learner(words, progress, day("03-02"), seed).asked()}")
+  expect Set.of(firsts).keys().sorted().join(" ") == "いぬ うみ"
+}
+
+test "a review comes before lessons, and leaves due the signs that the list has no word for" {
+  var learner = after_first_day()
+  learner.restart("03-02", "ねこ そら")
+  expect learner.count() == "2 signs left" and "{learner.asked()}" == "ねこ"
+  expect learner.press("+").contains("New sign")
+  expect learner.press("\r").contains("Review: 2 signs left")
+  expect learner.review() == "ねこ"
+  learner.restart("03-02")
+  expect learner.count() == "4 signs left"
+}
+
+test "a list's only word comes again until it's read right" {
+  var learner = after_first_day()
+  learner.restart("03-02", "ねこ")
+  expect learner.press("reko\r\r").contains("Review: 1 sign left")
+  expect learner.review() == "ねこ"
+}
+
+test "an answer after midnight counts for the new day, and brings its review" {
+  var learner = after_first_day()
+  learner.today += 1
+  expect learner.count() is none
+  expect learner.answer().contains("Review: 4 signs left")
+}
+
+test "one sign that comes due overnight takes one word, even the one just answered" {
+  var learner = after_reviews(["03-02"])
+  learner.restart("03-02")
+  _ = learner.answer_to("うみ", "?mi")
+  learner.today += 1
+  expect learner.press("\r").contains("Review: 1 sign left") and learner.review() == "うみ"
+}
+
+test "the days that a wrong clock leaves count as today" {
+  var learner = after_first_day()
+  learner.today = Date { year: 2030, month: 1, day: 1 }.day_number()
+  _ = learner.answer()
+  _ = learner.review()
+  learner.restart("03-03")
+  expect learner.count() == "6 signs left"
+}
+
+// She has met every sign before there was a schedule, and has the built-in list.
+fn with_older_file(seed: Int) -> Learner {
+  entries = Kana.all.map(sign => "\"{sign}\":[\"right\"]").join(",")
+  progress = json.decode_saved<Progress>(`{"readings":{` + entries + "}}")
+  Learner(word_list.built_in.words, progress, day("03-01"), seed)
+}
+
+test "all 75 signs of an older file are reviewed in about 32 words" {
+  var learner = with_older_file(each(1, 2, 3))
+  expect learner.count() == "75 signs left"
+  expect 28 <= learner.review().words().count() <= 36
+  expect learner.due_on("03-03").char_count() == 75
+}
+
+test "the count is whole on a small screen, with the word and a notice" {
+  var learner = with_older_file(1)
+  learner.session.resize((40, 12))
+  _ = learner.answer()
+  count = learner.count()
+  learner.app.notice = "A long notice. ".repeat(20)
+  expect count is some(text) and text.ends_with(" signs left") and learner.count() == count
+  expect learner.press().replace(" ", "").contains("{learner.asked()}")
+}
