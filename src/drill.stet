@@ -1,4 +1,4 @@
-// The drill: meeting a sign, reading a word, and seeing what went wrong.
+// The drill: meeting a sign, reading a word, seeing what went wrong, and ending a review.
 import random { Rng }
 import ./answer { is_right, spells }
 import ./kana { Kana }
@@ -6,7 +6,7 @@ import ./marking { Answer, Mark, Piece, divide }
 import ./order { gain, next_sign }
 import ./practice
 import ./progress { Progress, streak_to_learn }
-import ./review
+import ./review { Summary, Tally }
 import ./schedule { Day }
 import ./word { Word }
 
@@ -16,7 +16,7 @@ const examples_shown = 4
 // `examples` has the first few of the words that the sign unlocks.
 pub data Lesson { sign: Kana, unlocked: Size, examples: List<Word> }
 
-pub type Stage = meeting(Lesson) | reading(Word) | correcting(Word, List<Piece>)
+pub type Stage = meeting(Lesson) | reading(Word) | correcting(Word, List<Piece>) | reviewed(Summary)
 
 pub type Words = List<Word> where not it.is_empty()
 
@@ -27,6 +27,7 @@ pub type Drill {
   pub readonly readable_count: Size,
   // How many due signs she could practice when the word was chosen. It's 0 outside a review.
   pub readonly left_to_review: Size,
+  tally: Tally,
   recent: List<Word>,
   rng: Rng,
 }
@@ -87,13 +88,14 @@ pub fn Drill.new(take words: Words, take progress: Progress, today: Day, seed: I
   claim result.words.value == old words
   claim identical(result.progress, old progress)
 
-  Drill.resume(Frozen.of(words), progress, [], random.new(seed), today)
+  Drill.resume(Frozen.of(words), progress, Tally.new(), [], random.new(seed), today)
 }
 
 // Carries on with the review, or else with a new sign if she's ready for one, or else with a word.
 fn Drill.resume(
   take words: Frozen<Words>,
   take progress: Progress,
+  take tally: Tally,
   take recent: List<Word>,
   take rng: Rng,
   today: Day,
@@ -103,17 +105,30 @@ fn Drill.resume(
 
   readable = words.value.filter(word => progress.can_read(word))
   left_to_review = review.signs_left(readable, progress, today).size
-  is_ready = left_to_review == 0 and practice.is_ready_for_more(readable, progress)
-  stage: Stage = if left_to_review > 0
-      and review.choose_word(readable, recent.last(), progress, today, edit rng) is some(word) {
-    :reading(word)
-  } else if is_ready and next_lesson(words.value, progress) is some(lesson) {
+  stage: Stage = if left_to_review > 0 {
+    :reading(
+      review.choose_word(readable, recent.last(), progress, today, edit rng)
+        else practice.choose_word(readable, recent, progress, edit rng)
+    )
+  } else if tally.close(readable, progress, today) is some(summary) {
+    :reviewed(summary)
+  } else if practice.is_ready_for_more(readable, progress)
+      and next_lesson(words.value, progress) is some(lesson) {
     :meeting(lesson)
   } else {
     :reading(practice.choose_word(readable, recent, progress, edit rng))
   }
 
-  Drill { words, progress, stage, readable_count: readable.size, left_to_review, recent, rng }
+  Drill {
+    words,
+    progress,
+    stage,
+    readable_count: readable.size,
+    left_to_review,
+    tally,
+    recent,
+    rng,
+  }
 }
 
 fn next_lesson(words: [Word], progress: Progress) -> Lesson? {
@@ -129,7 +144,7 @@ fn next_lesson(words: [Word], progress: Progress) -> Lesson? {
   Lesson { sign, unlocked: unlocked.size, examples: unlocked.first_items(examples_shown) }
 }
 
-// Leaves a lesson or a correction. A sign counts as introduced only once she has left its lesson.
+// Leaves any stage but a word. A sign counts as introduced only once she has left its lesson.
 pub fn Drill.move_on(edit self, today: Day) {
   claim terminates
   claim never panics
@@ -142,7 +157,7 @@ pub fn Drill.move_on(edit self, today: Day) {
   if @stage is :reading(_) { return }
   var progress = @progress
   if @stage is :meeting(lesson) { progress.introduce(lesson.sign, today) }
-  self = Drill.resume(@words, progress, @recent, @rng, today)
+  self = Drill.resume(@words, progress, @tally, @recent, @rng, today)
 }
 
 // Offers the next sign now, for someone who already knows the ones so far.
@@ -206,15 +221,17 @@ pub fn Drill.submit(edit self, typed: Answer, today: Day) -> Bool {
 
   :reading(word) = @stage else panic("there's no word to answer")
   recent = @recent.last_items(recent_words_kept - 1) + [word]
-  var progress = @progress
+  var progress = @progress, tally = @tally
   if is_right(word.sounds(), typed) {
     progress.record(word.signs.map(sign => Mark { sign, reading: :right }), today)
-    self = Drill.resume(@words, progress, recent, @rng, today)
+    tally.add(word, @progress, progress, today)
+    self = Drill.resume(@words, progress, tally, recent, @rng, today)
     return true
   }
 
   pieces = divide(word, typed)
   progress.record(pieces.filter_map(piece => piece.mark), today)
-  self = Drill { ..self, progress, recent, stage: :correcting(word, pieces) }
+  tally.add(word, @progress, progress, today)
+  self = Drill { ..self, progress, tally, recent, stage: :correcting(word, pieces) }
   false
 }

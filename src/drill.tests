@@ -29,6 +29,7 @@ fn answers_to_finish(words: Words, percent_wrong: Int, seed: Int) -> Int {
         answers += 1
       }
       :correcting(_, _) => drill.move_on(today)
+      :reviewed(_) => panic("nothing is due on the first day")
     }
   }
 

@@ -1,9 +1,22 @@
-// The daily review: which signs are left in it, and which word to ask for them.
+// The daily review: which signs are left in it, which word to ask for them, and how it went.
 import random { Rng }
 import ./kana { Kana }
 import ./progress { Progress }
-import ./schedule { Day }
+import ./schedule { Day, DueDay, date_text }
 import ./word { Word }
+
+pub data NextReview { day: DueDay, signs: Size }
+
+pub NextReview is Shown {
+  fn text(self) -> Text {
+    "Next review: {@signs.with_noun("sign", "signs")} on {date_text(@day)}."
+  }
+}
+
+// The due signs that she has answered since the last card, and those of them that had gap 0.
+pub type Tally { pub readonly answered: List<Kana> = [], pub readonly forgotten: List<Kana> = [] }
+
+pub data Summary { answered: Size, forgotten: List<Kana>, next: NextReview }
 
 // She's in review while there are any. A due sign that's in no readable word holds nothing up.
 pub fn signs_left(readable: [Word], progress: Progress, today: Day) -> List<Kana> {
@@ -50,4 +63,33 @@ pub fn choose_word(
   }
 
   none
+}
+
+// The earliest due day among the signs of these words. Returns none if there are no words.
+pub fn next_review(readable: [Word], progress: Progress, today: Day) -> NextReview? {
+  signs = Set.of(readable.flat_map(word => word.signs))
+  days = signs.map(sign => progress.schedule.slot(sign, today).due)
+  day = try days.min()
+  NextReview { day, signs: days.count(other => other == day) }
+}
+
+pub fn Tally.new() -> Tally { Tally {} }
+
+// Counts an answer to this word, from her progress before it and after it.
+pub fn Tally.add(edit self, word: Word, before: Progress, after: Progress, today: Day) {
+  for sign in word.signs {
+    if not before.is_due(sign, today) { continue }
+    _ = @answered.push_unique(sign)
+    if before.schedule.slot(sign, today).gap == 0 or after.schedule.slot(sign, today).gap == 0 {
+      _ = @forgotten.push_unique(sign)
+    }
+  }
+}
+
+// Ends the tally, and starts the next one. Returns none if she has answered no due sign.
+pub fn Tally.close(edit self, readable: [Word], progress: Progress, today: Day) -> Summary? {
+  if @answered.is_empty() { return none }
+  next = try next_review(readable, progress, today)
+  Tally { answered, forgotten } = replace(edit self, Tally.new())
+  Summary { answered: answered.size, forgotten, next }
 }

@@ -65,6 +65,13 @@ fn Learner.review(edit self) -> Text {
   asked.join(" ")
 }
 
+// The sentences of the card that ends a review.
+fn Learner.card(edit self) -> Text {
+  lines = @press().lines().map(line => "{line.trim()}")
+  openings: [Str] = ["Review done", "Next review", "Forgotten"]
+  lines.filter(line => openings.any(opening => line.starts_with(opening))).join(" ")
+}
+
 fn Learner.due_on(self, date: Str) -> Text {
   slots = @app.drill.progress.schedule.slots
   word.glyphs(Kana.all.filter(sign => slots.get(sign)?.due == day(date)))
@@ -101,6 +108,9 @@ test "the next day each word comes once, and more answers don't move the signs a
     _ = learner.answer()
   }
 
+  expect learner.card()
+    == "Review done: 6 of 6 signs remembered. Next review: 6 signs on 2027-03-04."
+  expect not learner.press("\r").contains("Review")
   for _ in 0..20 { expect not learner.answer().contains("Review") }
   expect learner.due_on("03-04") == "いうこぬねみ"
 }
@@ -108,6 +118,7 @@ test "the next day each word comes once, and more answers don't move the signs a
 test "the gaps double, up to 32 days" {
   var learner = after_reviews(["03-02"])
   for date in ["03-04", "03-08", "03-16", "04-01", "05-03", "06-04"] {
+    expect learner.card().ends_with("Next review: 6 signs on 2027-{date}.")
     expect learner.due_on(date) == "いうこぬねみ"
     learner.restart(date)
     expect learner.review().words().count() == 3
@@ -123,6 +134,8 @@ test "a missed word comes back after the others, and never twice running" (seed:
   rest = learner.review()
   expect rest.ends_with("ねこ") and rest.count("ねこ") == 1
   expect rest.words().count() == max(others_left, 1) + 1
+  expect learner.card()
+    == "Review done: 5 of 6 signs remembered. Next review: 1 sign on 2027-03-11. Forgotten: ね"
   expect learner.due_on("03-11") == "ね" and learner.due_on("03-14") == "いうこぬみ"
 }
 
@@ -131,7 +144,10 @@ test "a restart just after a miss changes no day" {
   learner.restart("03-10")
   _ = learner.answer_to("ねこ", "reko")
   learner.restart("03-10")
+  signs = learner.app.drill.left_to_review
   expect learner.review().ends_with("ねこ")
+  expect learner.card().starts_with("Review done: {signs - 1} of {signs} sign")
+  expect learner.card().ends_with("Forgotten: ね")
   expect learner.due_on("03-11") == "ね" and learner.due_on("03-14") == "いうこぬみ"
 }
 
@@ -159,6 +175,7 @@ test "the most urgent sign comes first, and then the word with the most due sign
   learner = after_miss_between_reviews()
   learner.restart("03-08", "{usual_list} こいぬ")
   expect learner.review() == "うみ こいぬ ねこ"
+  expect learner.card().ends_with("Next review: 1 sign on 2027-03-10.")
 }
 
 test "a sign that a word repeats counts once, and ties fall at random" {
@@ -175,6 +192,8 @@ test "a review comes before lessons, and leaves due the signs that the list has 
   expect learner.press("+").contains("New sign")
   expect learner.press("\r").contains("Review: 2 signs left")
   expect learner.review() == "ねこ"
+  expect learner.card().starts_with("Review done: 2 of 2 signs remembered.")
+  expect learner.press("\r").contains("New sign")
   learner.restart("03-02")
   expect learner.count() == "4 signs left"
 }
@@ -232,4 +251,41 @@ test "the count is whole on a small screen, with the word and a notice" {
   learner.app.notice = "A long notice. ".repeat(20)
   expect count is some(text) and text.ends_with(" signs left") and learner.count() == count
   expect learner.press().replace(" ", "").contains("{learner.asked()}")
+}
+
+test "the card waits for the correction of an extra letter in the last word" {
+  var learner = after_first_day()
+  learner.restart("03-02", "いぬ")
+  expect learner.press("inuu\r").contains("you typed") and learner.card() == ""
+  _ = learner.press("\r")
+  expect learner.card().starts_with("Review done: 2 of 2 signs remembered.")
+}
+
+test "the next card counts only what came after the last one" {
+  var learner = after_first_day()
+  learner.restart("03-02")
+  _ = learner.answer_to("ねこ", "reko")
+  _ = learner.press("\r")
+  _ = learner.review()
+  learner.today += 1
+  expect learner.press("\r").contains("Review: 1 sign left") and learner.review() == "ねこ"
+  expect learner.card()
+    == "Review done: 1 of 1 sign remembered. Next review: 5 signs on 2027-03-04."
+}
+
+test "the card's sentences are whole on a small screen, with as many forgotten signs as fit" {
+  var learner = with_older_file(1)
+  misses = each(0, 5, 50)
+  for _ in 0..misses { _ = learner.press("?\r\r") }
+  _ = learner.review()
+  :reviewed(summary) = copy learner.app.drill.stage else panic("there's no card")
+  roomy = learner.press().replace(" ", "").replace("\n", "")
+  expect roomy.contains(word.glyphs(summary.forgotten))
+
+  learner.session.resize((40, 12))
+  learner.app.notice = "A long notice. ".repeat(each(0, 20))
+  screen = learner.press()
+  expect screen.contains("Review done: {75 - summary.forgotten.size} of 75 signs remembered.")
+  expect screen.contains("{summary.next}")
+  expect screen.contains(summary.forgotten.first_items(8).map(sign => "{sign}").join(" "))
 }

@@ -1,6 +1,6 @@
 // The day on which each sign is due for review.
 import json { Json }
-import time
+import time { Date }
 import ./kana { Kana }
 import ./marking { Mark }
 
@@ -22,6 +22,15 @@ pub data Slot { gap: Gap, due: DueDay }
 pub type Schedule { pub readonly slots: Map<Kana, Slot> = Map() }
 
 pub Schedule is Json
+
+// Writes the day as YYYY-MM-DD.
+pub fn date_text(day: DueDay) -> Text {
+  if Day.of(day) is some(known) { return "{Date.from_day_number(known)}" }
+
+  // The calendar repeats itself every 400 years.
+  same = Date.from_day_number(day - 146_097)
+  "{same.year + 400}-{same.month.zero_pad(2)}-{same.day.zero_pad(2)}"
+}
 
 fn Slot.starting(today: Day, gap: Gap) -> Slot { Slot { gap, due: today + gap } }
 

@@ -48,3 +48,10 @@ test "a due day more than 60 days ahead counts as today" {
   expect holding(4, 161).slot(:mo, today) == Slot { gap: 4, due: 100 }
   expect after(4, 161, [:right]) == (8, 108)
 }
+
+test date_text {
+  20_879    => "2027-03-02"
+  2_932_896 => "9999-12-31"
+  2_932_897 => "10000-01-01"
+  2_932_928 => "10000-02-01"
+}

@@ -7,34 +7,24 @@ import ./correction
 import ./lesson
 import ./schedule { Day }
 import ./styles { accent, good, muted, strong, warning }
+import ./summary
 import ./word { Word }
 
 // With fewer rows than this, a card can't spare any for blank lines.
 const min_height_for_gaps = 18
 const max_notice_height = 3
+const margin = 2
 
 // This runs several times for each key, so it changes the state only inside a handler.
 pub fn show(edit app: App, today: Day) {
   handle_keys(edit app, today)
-  ui.column(height: :fill, padding: (2, 0), () => {
-    header(app)
-    ui.with_size((width, height) => {
-      ui.spacer()
-      gap = if height < min_height_for_gaps { 0 } else { 1 }
-      ui.column(gap: gap, () => if app.is_chart_open {
-        chart.show(app.drill.progress)
-      } else {
-        stage(app, width)
-      })
+  ui.column(height: :fill, () => {
+    ui.column(padding: (margin, 0), () => header(app))
 
-      ui.spacer()
-    })
-
-    if not app.notice.is_empty() {
-      ui.column(height: :at_most(max_notice_height), () => ui.text(app.notice, style: warning))
-    }
-
-    ui.key_help()
+    // The first sentence of a review's card needs the whole width of a narrow screen.
+    is_wide = app.drill.stage is :reviewed(_) and not app.is_chart_open
+    ui.column(height: :fill, padding: (if is_wide { 0 } else { margin }, 0), () => body(app))
+    ui.column(padding: (margin, 0), () => footer(app))
   })
 }
 
@@ -74,6 +64,28 @@ fn header(app: App) {
   ui.progress_bar(readable, total, style: good)
 }
 
+fn body(app: App) {
+  ui.with_size((width, height) => {
+    ui.spacer()
+    gap = if height < min_height_for_gaps { 0 } else { 1 }
+    ui.column(gap: gap, () => if app.is_chart_open {
+      chart.show(app.drill.progress)
+    } else {
+      stage(app, width)
+    })
+
+    ui.spacer()
+  })
+}
+
+fn footer(app: App) {
+  if not app.notice.is_empty() {
+    ui.column(height: :at_most(max_notice_height), () => ui.text(app.notice, style: warning))
+  }
+
+  ui.key_help()
+}
+
 fn stage(app: App, width: Int) {
   match app.just_read {
     none => ui.label("")
@@ -86,6 +98,7 @@ fn stage(app: App, width: Int) {
     :meeting(offer) => lesson.show(offer, app.drill.progress, width)
     :reading(word) => question(word, app.typed, app.drill.left_to_review)
     :correcting(word, pieces) => correction.show(word, pieces, app.drill.progress, width)
+    :reviewed(done) => summary.show(done)
   }
 }
 
