@@ -14,6 +14,7 @@ import ./app { App }
 import ./calendar { Calendar }
 import ./drill { Drill }
 import ./progress { Progress }
+import ./review
 import ./storage
 import ./view
 import ./word_list { WordList }
@@ -137,6 +138,12 @@ fn run(options: Options) -> ui.Ending {
     storage.save(folder, state.app.drill.progress) catch e {
       fail Failure { message: "your latest progress isn't saved: {e}" }
     }
+  }
+
+  if ending is :quit
+      and review.parting_line(list.words, state.app.drill.progress, calendar.today())
+        is some(line) {
+    Console.print(line)
   }
 
   ending

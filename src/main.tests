@@ -2,6 +2,7 @@
 import sockets { FakeSignals }
 import system { FakeDisk, FakeEnv, FakeLog, FakeStdin, FakeStdout }
 import unix { FakeTerminal }
+import extra/tui
 import ./kana { Kana }
 import ./word
 
@@ -177,4 +178,57 @@ test "an older file loses nothing, and its signs have gap 1 and are due today" {
   expect Fs.files["mine/progress.json"].contains(
     `{"こ":["right","right"],"ね":[{"mistaken_for":"れ"},"right"],"あ":["skipped"]}`
   )
+}
+
+const leave_full_screen = "\x1b[?1049l"
+
+// Only the cells that change are sent, so a sentence may not be whole until it's played.
+fn played(output: Str) -> Text {
+  var pane = tui.Pane.new(80, 24, 0)
+  _ = pane.push(output.bytes)
+  "{pane.frame(0).text().trim()}"
+}
+
+fn last_screen() -> Text {
+  played(Stdout.out.utf8_lossy().cut_text(leave_full_screen).0)
+}
+
+fn left_on_terminal() -> Text {
+  played(Stdout.out.utf8_lossy().split_text(leave_full_screen).last() else "")
+}
+
+test "Esc leaves a line about the review, once a word is readable" {
+  run_as_written()
+  use_list("ねこ\nいぬ\nうみ")
+  visit("\r")
+  expect left_on_terminal() == ""
+  visit("\r".repeat(5))
+  expect left_on_terminal() == "Next review: 6 signs on 2027-03-02."
+
+  Stdin.after(1s, "\x03")
+  expect main() == 130 and left_on_terminal() == ""
+
+  // It's the next day by the time that she quits.
+  visit("x", after: 24h)
+  expect left_on_terminal() == "Still to review: 6 signs."
+}
+
+test "an answer at midnight in her zone begins the review" {
+  run_as_written()
+  Env.vars["TZ"] = "JST-9"
+  use_list("じ\nぢ")  // The same answer suits either word.
+  (wait, line) =
+    each((5h + 58m, "Next review: 2 signs on 2027-03-02."), (6h, "Still to review: 1 sign."))
+  Stdin.after(1s, "\r\rji")
+  visit("\r", after: wait)
+  expect last_screen().contains("Review: 1 sign left") == (wait == 6h)
+  expect left_on_terminal() == line
+}
+
+test "the calendar's last day has a next review" {
+  run_as_written()
+  use_list("あ")
+  Env.arguments += ["--today", "9999-12-31"]
+  visit("\r")
+  expect left_on_terminal() == "Next review: 1 sign on 10000-01-01."
 }

@@ -73,6 +73,14 @@ pub fn next_review(readable: [Word], progress: Progress, today: Day) -> NextRevi
   NextReview { day, signs: days.count(other => other == day) }
 }
 
+// The line that stays on the terminal when she quits. Returns none if no word is readable.
+pub fn parting_line(words: [Word], progress: Progress, today: Day) -> Text? {
+  readable = words.filter(word => progress.can_read(word))
+  left = signs_left(readable, progress, today).size
+  if left > 0 { return "Still to review: {left.with_noun("sign", "signs")}." }
+  "{try next_review(readable, progress, today)}"
+}
+
 pub fn Tally.new() -> Tally { Tally {} }
 
 // Counts an answer to this word, from her progress before it and after it.

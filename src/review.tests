@@ -72,6 +72,10 @@ fn Learner.card(edit self) -> Text {
   lines.filter(line => openings.any(opening => line.starts_with(opening))).join(" ")
 }
 
+fn Learner.parting_line(self) -> Text? {
+  parting_line(@app.drill.words.value, @app.drill.progress, @today)
+}
+
 fn Learner.due_on(self, date: Str) -> Text {
   slots = @app.drill.progress.schedule.slots
   word.glyphs(Kana.all.filter(sign => slots.get(sign)?.due == day(date)))
@@ -98,6 +102,7 @@ test "there's no review on the first day, even after a restart" {
   var learner = after_first_day()
   learner.restart("03-01")
   expect not learner.press().contains("Review") and learner.due_on("03-02") == "いうこぬねみ"
+  expect learner.parting_line() == "Next review: 6 signs on 2027-03-02."
 }
 
 test "the next day each word comes once, and more answers don't move the signs again" {
@@ -151,6 +156,16 @@ test "a restart just after a miss changes no day" {
   expect learner.due_on("03-11") == "ね" and learner.due_on("03-14") == "いうこぬみ"
 }
 
+test "quitting during a review says how many signs are left" {
+  var learner = after_reviews(["03-02"])
+  learner.restart("03-10")
+  expect learner.parting_line() == "Still to review: 6 signs."
+  _ = learner.answer_to("ねこ", "reko")
+  _ = learner.press("\r")
+  while learner.count() != "1 sign left" { _ = learner.answer() }
+  expect learner.parting_line() == "Still to review: 1 sign."
+}
+
 fn after_miss_between_reviews() -> Learner {
   var learner = after_reviews(["03-02", "03-04"])
   learner.restart("03-05")
@@ -165,6 +180,7 @@ fn after_miss_between_reviews() -> Learner {
 test "a sign that's missed between reviews is due the next day" {
   learner = after_miss_between_reviews()
   expect learner.due_on("03-06") == "う" and learner.due_on("03-08") == "いこぬねみ"
+  expect learner.parting_line() == "Next review: 1 sign on 2027-03-06."
 }
 
 test "the most urgent sign comes first, and then the word with the most due signs" {
