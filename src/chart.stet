@@ -4,7 +4,8 @@ import extra/tui { Run, Style }
 import ./kana { Kana }
 import ./lookalikes
 import ./progress { Progress }
-import ./styles { good, muted, strong, warning }
+import ./schedule { Day }
+import ./styles { accent, good, muted, strong, warning }
 
 // A space is a gap in the row.
 const plain_rows: [Str] = [
@@ -17,14 +18,15 @@ const derived_rows: [Str] = [
 ]
 
 const cell_width = 7
+const due_mark = "*"
 const mix_ups_shown = 4
 const learning = Style { ..warning, underline: true }
 
-pub fn show(progress: Progress) {
+pub fn show(progress: Progress, today: Day) {
   ui.row(gap: 3, () => {
-    grid(plain_rows, progress)
+    grid(plain_rows, progress, today)
     ui.column(gap: 1, () => {
-      grid(derived_rows, progress)
+      grid(derived_rows, progress, today)
       legend()
     })
   })
@@ -33,21 +35,22 @@ pub fn show(progress: Progress) {
   mix_ups(progress)
 }
 
-fn grid(rows: [Str], progress: Progress) {
+fn grid(rows: [Str], progress: Progress, today: Day) {
   ui.column(width: :fixed(5 * cell_width), () => {
     for row in rows {
-      ui.row(() => for glyph in row.chars { cell(Kana.of(glyph), progress) })
+      ui.row(() => for glyph in row.chars { cell(Kana.of(glyph), progress, today) })
     }
   })
 }
 
-fn cell(sign: Kana?, progress: Progress) {
+fn cell(sign: Kana?, progress: Progress, today: Day) {
   runs: List<Run> = match sign {
     none => []
     some(unmet) if not progress.has_met(unmet) => [Run { text: "・", style: muted }]
     some(met) => [
       Run { text: "{met}", style: if progress.has_learned(met) { good } else { learning } },
       Run { text: " {met.spellings.first() else ""}" },
+      Run { text: if progress.is_due(met, today) { due_mark } else { "" }, style: accent },
     ]
   }
 
@@ -60,6 +63,8 @@ fn legend() {
     Run { text: "  " },
     Run { text: "learning", style: learning },
     Run { text: "  ・to come", style: muted },
+    Run { text: "\n{due_mark}", style: accent },
+    Run { text: " due for review" },
   ])
 }
 

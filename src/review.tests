@@ -305,3 +305,21 @@ test "the card's sentences are whole on a small screen, with as many forgotten s
   expect screen.contains("{summary.next}")
   expect screen.contains(summary.forgotten.first_items(8).map(sign => "{sign}").join(" "))
 }
+
+test "the chart marks the signs that are due today, even with no word for them" {
+  var learner = after_first_day()
+  chart = learner.press("\t")
+  expect chart.contains("* due for review") and chart.count("*") == 1
+  learner.today += 1
+  expect learner.press().count("*") == 1 + 6
+
+  learner.restart("03-02", "ねこ")
+  _ = learner.review()
+  later = learner.press("\t")
+  expect later.count("*") == 1 + 4 and later.contains("ぬ nu* ね ne ")
+}
+
+test "the chart marks all 75 signs of an older file" {
+  chart = with_older_file(1).press("\t")
+  expect chart.count("*") == 1 + 75 and chart.contains("さ sa* し shi*す su*")
+}

@@ -23,7 +23,7 @@ pub fn show(edit app: App, today: Day) {
 
     // The first sentence of a review's card needs the whole width of a narrow screen.
     is_wide = app.drill.stage is :reviewed(_) and not app.is_chart_open
-    ui.column(height: :fill, padding: (if is_wide { 0 } else { margin }, 0), () => body(app))
+    ui.column(height: :fill, padding: (if is_wide { 0 } else { margin }, 0), () => body(app, today))
     ui.column(padding: (margin, 0), () => footer(app))
   })
 }
@@ -64,12 +64,12 @@ fn header(app: App) {
   ui.progress_bar(readable, total, style: good)
 }
 
-fn body(app: App) {
+fn body(app: App, today: Day) {
   ui.with_size((width, height) => {
     ui.spacer()
     gap = if height < min_height_for_gaps { 0 } else { 1 }
     ui.column(gap: gap, () => if app.is_chart_open {
-      chart.show(app.drill.progress)
+      chart.show(app.drill.progress, today)
     } else {
       stage(app, width)
     })
