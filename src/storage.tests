@@ -93,6 +93,22 @@ test "every answer that the screen has shown survives, and the next run adds to 
   })
 }
 
+test "a review's answer survives any stop, and a restart doesn't grow the gap again"
+    with scenarios {
+  scenarios.run(main.main, autostart: false, () => {
+    write_file("mine/progress.json", `{"readings":{"こ":[],"ね":[]}}`)
+    write_file("list.txt", "ねこ cat")
+    for (before, after) in [("Review: 2 signs left", "Review done"), ("Type how", "✓")] {
+      drill = start_command("--data mine --words list.txt", has_terminal: true)
+      press(drill, "", before)
+      press(drill, "neko\r", after)
+      if each(false, true) { power_loss() } else { drill.signal(each(:kill, :term, :hup)) }
+      _ = drill.wait_for_exit(1m)
+      expect saved().ends_with(`{"こ":{"gap":2,"due":20880},"ね":{"gap":2,"due":20880}}}}`)
+    }
+  })
+}
+
 test "a save that failed is made good by the next answer, or on stopping" with scenarios {
   scenarios.run(main.main, autostart: false, () => {
     drill = start_on_one_word()

@@ -15,16 +15,16 @@ SIGNS = "あいうえおかきくけこさしすせそたちつてとなにぬ�
 
 
 class Drill:
-    def __init__(self, name, words):
+    def __init__(self, name, words, today="2027-03-01", opening="New sign"):
         with open(f"{name}.txt", "w", encoding="utf-8") as file:
             file.write("\n".join(words))
         self.name = name
         self.keyboard, terminal = pty.openpty()
         fcntl.ioctl(terminal, termios.TIOCSWINSZ, struct.pack("4H", 24, 80, 0, 0))
-        command = [os.environ["PROGRAM"], "--words", f"{name}.txt", "--data", name]
+        command = [os.environ["PROGRAM"], "--words", f"{name}.txt", "--data", name, "--today", today]
         self.program = subprocess.Popen(command, stdin=terminal, stdout=terminal)
         os.close(terminal)
-        self.press("", "New sign")
+        self.press("", opening)
 
     def press(self, keys, expected):
         start = time.monotonic()
@@ -54,6 +54,11 @@ drill.press("\r" * 5, "Type how")
 drill.press("?\r", "you typed")
 drill.press("\r+\r" * len(SIGNS) + "?\r", f"{len(SIGNS)} signs")
 assert len(drill.quit()) == len(SIGNS)
+
+drill = Drill("dictionary", words, "2027-03-02", f"Review: {len(SIGNS)} signs left")
+drill.press("?\r", "you typed")
+drill.press("\r", "Review:")
+drill.quit()
 
 drill = Drill("quoted", [f'"{word}","a ""good"" dog, puppy","n5"' for word in words])
 drill.press("\r" * 5, "Type how")
