@@ -6,7 +6,7 @@ import ./marking { Answer, Mark, Piece, divide }
 import ./order { gain, next_sign }
 import ./practice
 import ./progress { Progress, streak_to_learn }
-import ./review { Summary, Tally }
+import ./review { Summary, Tally, has_due_sign }
 import ./schedule { Day }
 import ./word { Word }
 
@@ -51,7 +51,7 @@ pub type Drill {
   }
   claim every method { @words.value == old @words.value }
 
-  // No sign is ever forgotten, and only an answer changes the readings so far.
+  // No sign is ever forgotten, and only an answer changes its readings or its due day.
   claim every method {
     every sign: Kana {
       if (old @progress).has_met(sign) { @progress.has_met(sign) }
@@ -82,11 +82,31 @@ spec fn is_overdue(words: [Word], progress: Progress) -> Bool {
   }
 }
 
+// The sign is due, and she can practice it.
+spec fn is_waiting(sign: Kana, words: [Word], progress: Progress, today: Day) -> Bool {
+  progress.is_due(sign, today)
+    and any word in words { progress.can_read(word) and word.signs.has(sign) }
+}
+
+// The count is true, and while it isn't 0 she's asked a word. That has a due sign, unless only the
+// word that she has just answered has one.
+spec fn Drill.passes_nothing_over(self, today: Day) -> Bool {
+  @left_to_review == Kana.all.count(sign => is_waiting(sign, @words.value, @progress, today))
+    and (@left_to_review == 0
+      or (@stage is :reading(asked)
+        and (has_due_sign(asked, @progress, today) or every word in @words.value {
+          if @progress.can_read(word) and has_due_sign(word, @progress, today) {
+            word == @recent.last()
+          }
+        })))
+}
+
 pub fn Drill.new(take words: Words, take progress: Progress, today: Day, seed: Int) -> Drill {
   claim terminates
   claim never panics
   claim result.words.value == old words
   claim identical(result.progress, old progress)
+  claim result.passes_nothing_over(today)
 
   Drill.resume(Frozen.of(words), progress, Tally.new(), [], random.new(seed), today)
 }
@@ -101,9 +121,11 @@ fn Drill.resume(
   today: Day,
 ) -> Drill {
   claim identical(result.progress, old progress)
+  claim result.passes_nothing_over(today)
   claim result.stage is not :correcting(_, _)
 
   readable = words.value.filter(word => progress.can_read(word))
+  prove every word in readable { progress.can_read(word) }
   left_to_review = review.signs_left(readable, progress, today).size
   stage: Stage = if left_to_review > 0 {
     :reading(
@@ -153,6 +175,9 @@ pub fn Drill.move_on(edit self, today: Day) {
     @progress.has_met(sign)
       == (old @progress.has_met(sign) or (old @stage is :meeting(lesson) and lesson.sign == sign))
   }
+
+  claim if old @stage is :meeting(lesson) { @progress.schedule.is_new(lesson.sign, today) }
+  claim if old @stage is not :reading(_) { @passes_nothing_over(today) }
 
   if @stage is :reading(_) { return }
   var progress = @progress
@@ -218,6 +243,37 @@ pub fn Drill.submit(edit self, typed: Answer, today: Day) -> Bool {
       word.signs.has(sign) or @progress.readings.get(sign) == (old @progress).readings.get(sign)
     }
   }
+
+  // Each sign of the word is moved once, by the rule, and no other sign is moved.
+  claim if old @stage is :reading(word) {
+    every sign: Kana {
+      if word.signs.has(sign) {
+        is_misread = @stage is :correcting(_, shown) and is_blamed(sign, shown)
+        @progress.schedule.slots.get(sign) is some(slot)
+          and slot.follows((old @progress).schedule.slot(sign, today), not is_misread, today)
+      } else {
+        @progress.schedule.slots.get(sign) == (old @progress).schedule.slots.get(sign)
+      }
+    }
+  }
+
+  // A gap grows only for a due sign that she read right, which then isn't due. No answer makes a
+  // sign due, so it can't grow again that day.
+  claim every sign: Kana {
+    if @progress.schedule.slot(sign, today).gap > (old @progress).schedule.slot(sign, today).gap {
+      (old @progress).is_due(sign, today)
+        and @progress.streak(sign) > 0
+        and not @progress.is_due(sign, today)
+    }
+  }
+
+  claim every sign: Kana {
+    if @progress.is_due(sign, today) { (old @progress).is_due(sign, today) }
+  }
+
+  // A right answer takes all of its word's signs out of the review.
+  claim if result and old @stage is :reading(word) { not has_due_sign(word, @progress, today) }
+  claim if result { @passes_nothing_over(today) }
 
   :reading(word) = @stage else panic("there's no word to answer")
   recent = @recent.last_items(recent_words_kept - 1) + [word]

@@ -51,7 +51,8 @@ fn choose_sign(signs: [Kana], progress: Progress, edit rng: Rng) -> Kana? {
 // `recent` has the last few words, with the latest last. That one is repeated only if there's no
 // other, and the rest only if the sign that's chosen has no other.
 pub fn choose_word(readable: [Word], recent: [Word], progress: Progress, edit rng: Rng) -> Word {
-  require not readable.is_empty()
+  require not readable.is_empty() and progress.can_read(readable[0])
+  claim never panics
   claim readable.has(result)
 
   sign = choose_sign(signs_in(readable, progress), progress, edit rng)

@@ -37,16 +37,20 @@ pub fn Progress.can_read(self, word: Word) -> Bool {
   word.signs.all(sign => @has_met(sign))
 }
 
-// Every sign that she had met is still there, with the same readings.
+// Every sign that she had met is still there, with the same readings, gap and due day.
 pub spec fn Progress.keeps(self, earlier: Progress) -> Bool {
   every sign: Kana {
-    if earlier.readings.has(sign) { @readings.get(sign) == earlier.readings.get(sign) }
+    if earlier.readings.has(sign) {
+      @readings.get(sign) == earlier.readings.get(sign)
+        and @schedule.slots.get(sign) == earlier.schedule.slots.get(sign)
+    }
   }
 }
 
 pub fn Progress.introduce(edit self, sign: Kana, today: Day) {
   claim @keeps(old self)
   claim (old self).has_met(sign) or @streak(sign) == 0
+  claim (old self).has_met(sign) or @schedule.is_new(sign, today)
   claim every other: Kana {
     @has_met(other) == (other == sign or (old self).has_met(other))
   }
@@ -58,6 +62,13 @@ pub fn Progress.introduce(edit self, sign: Kana, today: Day) {
 
 // The signs of a file from before the schedule are due today. This keeps that day for later runs.
 pub fn Progress.schedule_older_signs(edit self, today: Day) {
+  claim identical(@readings, old @readings)
+  claim every sign: Kana {
+    if (old @schedule).slots.has(sign) {
+      @schedule.slots.get(sign) == (old @schedule).slots.get(sign)
+    }
+  }
+
   for sign in @readings.keys() { @schedule.adopt(sign, today) }
 }
 
@@ -86,6 +97,8 @@ pub fn Progress.record(edit self, marks: [Mark], today: Day) {
         0
       }
   }
+
+  claim @schedule.follows(old @schedule, marks, today)
 
   // Mistakes go last, or reading the second も of もも would make up for missing the first.
   for mark in marks {

@@ -20,15 +20,33 @@ pub data Summary { answered: Size, forgotten: List<Kana>, next: NextReview }
 
 // She's in review while there are any. A due sign that's in no readable word holds nothing up.
 pub fn signs_left(readable: [Word], progress: Progress, today: Day) -> List<Kana> {
+  claim result.size == Kana.all.count(
+    sign => progress.is_due(sign, today) and any word in readable { word.signs.has(sign) }
+  )
+  claim every sign: Kana {
+    result.has(sign)
+      == (progress.is_due(sign, today) and any word in readable { word.signs.has(sign) })
+  }
+
+  prove every sign: Kana { Kana.all[Int(sign)] == sign }
   Kana.all.filter(sign => {
     progress.is_due(sign, today) and readable.any(word => word.signs.has(sign))
   })
 }
 
+pub spec fn has_due_sign(word: Word, progress: Progress, today: Day) -> Bool {
+  any sign in word.signs { progress.is_due(sign, today) }
+}
+
 // The word with the lowest rank is asked first. Returns none if the word has no due sign.
 fn rank(word: Word, progress: Progress, today: Day) -> ((Bool, Int), Int)? {
+  claim (result is not none) == has_due_sign(word, progress, today)
+
   var due = List<Kana>()
-  for sign in word.signs {
+  for at, sign in word.signs {
+    invariant due.is_empty()
+      == every earlier in word.signs[..at] { not progress.is_due(earlier, today) }
+
     if progress.is_due(sign, today) { _ = due.push_unique(sign) }
   }
 
@@ -44,8 +62,23 @@ pub fn choose_word(
   today: Day,
   edit rng: Rng,
 ) -> Word? {
+  claim if result is some(word) {
+    readable.has(word) and has_due_sign(word, progress, today)
+  } else {
+    every word in readable { word == last or not has_due_sign(word, progress, today) }
+  }
+
   var best: ((Bool, Int), Int)? = none, choices = List<Word>()
-  for word in readable {
+  for at, word in readable {
+    invariant every choice in choices {
+      readable.has(choice) and has_due_sign(choice, progress, today)
+    }
+
+    invariant choices.is_empty() == (best is none)
+    invariant best is not none or every earlier in readable[..at] {
+      earlier == last or not has_due_sign(earlier, progress, today)
+    }
+
     if word == last { continue }
     ranked = rank(word, progress, today) else continue
     if best is some(lowest) and lowest < ranked { continue }

@@ -39,11 +39,25 @@ pub fn Slot.is_due(self, today: Day) -> Bool { @gap == 0 or @due <= today }
 // The most urgent is the lowest. Gap 0 goes last, so that the correction has time to fade.
 pub fn Slot.urgency(self) -> (Bool, Int) { (@gap == 0, @due) }
 
+// The rule for one answer to a sign, which had the slot `before`.
+pub spec fn Slot.follows(self, before: Slot, is_right: Bool, today: Day) -> Bool {
+  was_due = before.gap == 0 or before.due <= today
+  if is_right and not was_due { return self == before }
+  @due == today + @gap
+    and if is_right {
+      (before.gap, @gap) is (0, 1) | (1, 2) | (2, 4) | (4, 8) | (8, 16) | (16, 32) | (32, 32)
+    } else {
+      @gap == if was_due { 0 } else { 1 }
+    }
+}
+
 fn next_gap(gap: Gap) -> Gap {
   if gap == 0 { 1 } else { min(2 * gap, max_gap) }
 }
 
 fn Slot.after_answer(self, is_right: Bool, today: Day) -> Slot {
+  claim result.follows(self, is_right, today)
+
   match (@is_due(today), is_right) {
     (true, true) => Slot.starting(today, next_gap(@gap))
     (true, false) => Slot.starting(today, 0)
@@ -57,11 +71,21 @@ pub fn Schedule.new() -> Schedule { Schedule {} }
 // The slot of a sign that she has met, as it counts today. One that has none was met before there
 // was a schedule.
 pub fn Schedule.slot(self, sign: Kana, today: Day) -> Slot {
+  claim if @slots.get(sign) is some(saved) {
+    result.gap == saved.gap and result.due == if saved.due - today > 60 { today } else { saved.due }
+  } else {
+    result.gap == 1 and result.due == today
+  }
+
   slot = @slots.get(sign) else return Slot { gap: 1, due: today }
   if slot.due > today + max_days_ahead { Slot { ..slot, due: today } } else { slot }
 }
 
 pub fn Schedule.is_due(self, sign: Kana, today: Day) -> Bool { @slot(sign, today).is_due(today) }
+
+pub spec fn Schedule.is_new(self, sign: Kana, today: Day) -> Bool {
+  @slots.get(sign) is some(slot) and slot.gap == 1 and slot.due == today + 1
+}
 
 pub fn Schedule.introduce(edit self, sign: Kana, today: Day) {
   @slots[sign] = Slot.starting(today, 1)
@@ -72,9 +96,34 @@ pub fn Schedule.adopt(edit self, sign: Kana, today: Day) {
   if not @slots.has(sign) { @slots[sign] = @slot(sign, today) }
 }
 
+pub spec fn Schedule.follows(self, before: Schedule, marks: [Mark], today: Day) -> Bool {
+  every sign: Kana {
+    if marks.all(mark => mark.sign != sign) {
+      @slots.get(sign) == before.slots.get(sign)
+    } else {
+      is_right = marks.all(mark => mark.sign != sign or mark.reading is :right)
+      @slots.get(sign) is some(slot) and slot.follows(before.slot(sign, today), is_right, today)
+    }
+  }
+}
+
 // `marks` are those of one answer, which moves each sign once at most.
 pub fn Schedule.record(edit self, marks: [Mark], today: Day) {
-  for sign in Set.of(marks.map(mark => mark.sign)) {
+  claim @follows(old self, marks, today)
+
+  for at, sign in Kana.all {
+    invariant every other: Kana {
+      if Int(other) >= at or marks.all(mark => mark.sign != other) {
+        @slots.get(other) == (old @slots).get(other)
+      } else {
+        was_right = marks.all(mark => mark.sign != other or mark.reading is :right)
+        @slots.get(other) is some(slot)
+          and slot.follows((old self).slot(other, today), was_right, today)
+      }
+    }
+
+    prove Int(sign) == at
+    if marks.all(mark => mark.sign != sign) { continue }
     is_right = marks.all(mark => mark.sign != sign or mark.reading is :right)
     @slots[sign] = @slot(sign, today).after_answer(is_right, today)
   }
