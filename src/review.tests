@@ -269,6 +269,15 @@ test "the count is whole on a small screen, with the word and a notice" {
   expect learner.press().replace(" ", "").contains("{learner.asked()}")
 }
 
+test "the count is whole on a small screen, even with a long word and every key's help" {
+  var learner = after_first_day()
+  learner.restart("03-02", "{"ねこ".repeat(each(1, 10, 100))} そら")
+  learner.session.resize((40, 12))
+  _ = learner.press("neko".repeat(each(0, 50)))
+  learner.app.notice = "A long notice. ".repeat(each(0, 20))
+  expect learner.count() == "2 signs left" and learner.press().contains("ね こ")
+}
+
 test "the card waits for the correction of an extra letter in the last word" {
   var learner = after_first_day()
   learner.restart("03-02", "いぬ")
