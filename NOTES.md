@@ -45,7 +45,8 @@
   Esc leaves go by the new day at once.
 - Only Esc leaves a line about the review, and not if her latest progress can't be saved.
 - A due day more than 60 days ahead counts as today, but stays in the file until the sign is answered.
-  So a run with a clock that's far behind moves only the signs that she answers.
+  So a run with a clock that's far behind moves only the signs that she answers, and a sign
+  that she doesn't answer stops being due once its day is within 60 days.
 - The signs of a progress file from before the schedule have gap 1, and are due on the day that it's
   opened. That's saved with her first answer or lesson.
 - If her time zone isn't known to the machine, a notice says so, and days go by UTC.

@@ -28,6 +28,9 @@ pub fn Progress.new() -> Progress { Progress {} }
 pub fn Progress.has_met(self, sign: Kana) -> Bool { @readings.has(sign) }
 
 pub fn Progress.is_due(self, sign: Kana, today: Day) -> Bool {
+  spec slot = @schedule.slot(sign, today)
+  claim result == (@readings.has(sign) and (slot.gap == 0 or slot.due <= today))
+
   @has_met(sign) and @schedule.is_due(sign, today)
 }
 

@@ -2,7 +2,7 @@
 import random { Rng }
 import ./kana { Kana }
 import ./progress { Progress }
-import ./schedule { Day, DueDay, date_text }
+import ./schedule { Day, DueDay, Urgency, date_text }
 import ./word { Word }
 
 pub data NextReview { day: DueDay, signs: Size }
@@ -38,8 +38,10 @@ pub spec fn has_due_sign(word: Word, progress: Progress, today: Day) -> Bool {
   any sign in word.signs { progress.is_due(sign, today) }
 }
 
-// The word with the lowest rank is asked first. Returns none if the word has no due sign.
-fn rank(word: Word, progress: Progress, today: Day) -> ((Bool, Int), Int)? {
+// The lowest is asked first: it has the most urgent sign, and then the most different due signs.
+type Rank = (Urgency, Int)
+
+fn rank(word: Word, progress: Progress, today: Day) -> Rank? {
   claim (result is not none) == has_due_sign(word, progress, today)
 
   var due = List<Kana>()
@@ -68,7 +70,7 @@ pub fn choose_word(
     every word in readable { word == last or not has_due_sign(word, progress, today) }
   }
 
-  var best: ((Bool, Int), Int)? = none, choices = List<Word>()
+  var best: Rank? = none, choices = List<Word>()
   for at, word in readable {
     invariant every choice in choices {
       readable.has(choice) and has_due_sign(choice, progress, today)

@@ -37,7 +37,9 @@ fn Slot.starting(today: Day, gap: Gap) -> Slot { Slot { gap, due: today + gap } 
 pub fn Slot.is_due(self, today: Day) -> Bool { @gap == 0 or @due <= today }
 
 // The most urgent is the lowest. Gap 0 goes last, so that the correction has time to fade.
-pub fn Slot.urgency(self) -> (Bool, Int) { (@gap == 0, @due) }
+pub type Urgency = (Bool, Int)
+
+pub fn Slot.urgency(self) -> Urgency { (@gap == 0, @due) }
 
 // The rule for one answer to a sign, which had the slot `before`.
 pub spec fn Slot.follows(self, before: Slot, is_right: Bool, today: Day) -> Bool {
