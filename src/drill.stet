@@ -127,6 +127,14 @@ fn Drill.resume(
   readable = words.value.filter(word => progress.can_read(word))
   prove every word in readable { progress.can_read(word) }
   left_to_review = review.signs_left(readable, progress, today).size
+
+  // Counting in the readable words is the same as counting in the whole list.
+  prove every sign: Kana {
+    (any word in readable { word.signs.has(sign) })
+      == any word in words.value { progress.can_read(word) and word.signs.has(sign) }
+  }
+
+  prove left_to_review == Kana.all.count(sign => is_waiting(sign, words.value, progress, today))
   stage: Stage = if left_to_review > 0 {
     :reading(
       review.choose_word(readable, recent.last(), progress, today, edit rng)
