@@ -1,10 +1,7 @@
 # Notes
 
 ## Open questions
-- May a word come twice running across midnight? Say that ねこ ends a review, the card stays open
-  overnight, and then ね alone is due and no other word has it. The ticket puts an ordinary word
-  between, but that makes two words for one due sign, against rule 9. So in just that case, where
-  the only due sign doesn't have gap 0, the word comes again at once.
+None.
 
 ## Rules that must always hold
 1. I'm never asked to read a word with a sign that I haven't been shown.
@@ -19,6 +16,8 @@
    I restart.
 9. No due sign that I can practice is passed over, and if I read well, the review takes no more words
    than there are due signs.
+10. Outside a review, when I take a sign for its lookalike and there's a word to ask for it, that word
+    comes next. The mix-up still counts only against the sign that I was shown.
 
 ## Other rules
 - There are 75 signs. が, ぱ and each of the small ゃ, ゅ, ょ and っ are introduced on their own.
@@ -28,7 +27,13 @@
   the newest one is learned and each of the others was right when last read, or while fewer than five
   words can be read. A sign that's in no readable word holds nothing up.
 - Most ordinary words are chosen for a sign that needs work. The same word comes twice running only
-  if it's the only one, or as the open question says.
+  if it's the only one, or if past midnight it's the only word of a lone due sign that doesn't have
+  gap 0.
+- A mix-up is taking a sign for one that brings a tip. The word to ask for it is a readable word with
+  the other sign, but not the one just answered. Words with both signs come first, with ties at random,
+  however lately they were asked. Of several mix-ups, the leftmost that has such a word is followed.
+- A mix-up isn't followed if its word showed the review's count, or if a review or its card comes
+  after the correction, as can happen past midnight. Nor is it kept for later, or for the next run.
 - One answer sets a sign's gap once at most, and the sign is misread if it's marked so anywhere in the
   word.
 - A review word is a readable word with a due sign, other than the one just answered. It has the most
