@@ -1,57 +1,15 @@
 // These tests use the keys and read the screen. Their dates are in 2027.
 import json
 import time { Date }
-import extra/term_ui as ui
-import ./app { App }
-import ./drill { Drill }
-import ./view
+import ./learner { Learner, day, words_of }
 import ./word_list
 
 const usual_list = "ねこ いぬ うみ"
-
-type Learner { app: App, session: ui.Session, today: Day }
-
-fn day(date: Str) -> Day {
-  (Date.parse("2027-{date}") else panic("not a date")).day_number()
-}
-
-fn Learner.new(words: List<Word>, progress: Progress, today: Day, seed: Int) -> Learner {
-  app = App { drill: Drill.new(words, progress, today, seed) }
-  Learner { app, session: ui.Session.new((80, 24)), today }
-}
-
-fn words_of(list: Str) -> List<Word> { word_list.parse(list.replace(" ", "\n")).words }
 
 // Starts again from what would be saved.
 fn Learner.restart(edit self, date: Str, list: Str = usual_list) {
   progress = json.decode_saved<Progress>(json.encode(@app.drill.progress))
   self = Learner(words_of(list), progress, day(date), Random.below(1000))
-}
-
-// Returns the text on the screen after these keys.
-fn Learner.press(edit self, keys: Str = "") -> Text {
-  @session.send_keys(keys)
-  @session
-    .render((edit provider) => with ui.View = edit provider { view.show(edit @app, @today) })
-    .text()
-}
-
-fn Learner.asked(self) -> Word {
-  :reading(word) = @app.drill.stage else panic("no word is being asked")
-  word
-}
-
-fn Learner.answer(edit self) -> Text { @press("{@asked().usual_spelling()}\r") }
-
-// Reads other words right until this one is asked, and then types her answer to it.
-fn Learner.answer_to(edit self, glyphs: Str, typed: Str) -> Text {
-  while "{@asked()}" != glyphs { _ = @answer() }
-  @press("{typed}\r")
-}
-
-// What follows "Review: " on the screen.
-fn Learner.count(edit self) -> Text? {
-  @press().lines().filter_map(line => "{try line.trim().strip_prefix("Review: ")}").first()
 }
 
 // Reads right until the review ends. Returns the words that it took.
@@ -74,11 +32,6 @@ fn Learner.card(edit self) -> Text {
 
 fn Learner.parting_line(self) -> Text? {
   parting_line(@app.drill.words.value, @app.drill.progress, @today)
-}
-
-fn Learner.due_on(self, date: Str) -> Text {
-  slots = @app.drill.progress.schedule.slots
-  word.glyphs(Kana.all.filter(sign => slots.get(sign)?.due == day(date)))
 }
 
 fn after_first_day() -> Learner {
