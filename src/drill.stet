@@ -1,6 +1,7 @@
 // The drill: meeting a sign, reading a word, seeing what went wrong, and ending a review.
 import random { Rng }
 import ./answer { is_right, spells }
+import ./follow_up
 import ./kana { Kana }
 import ./marking { Answer, Mark, Piece, divide }
 import ./order { gain, next_sign }
@@ -111,7 +112,8 @@ pub fn Drill.new(take words: Words, take progress: Progress, today: Day, seed: I
   Drill.resume(Frozen.of(words), progress, Tally.new(), [], random.new(seed), today)
 }
 
-// Carries on with the review, or else with a new sign if she's ready for one, or else with a word.
+// Carries on with the review, or else with a word for a mix-up in `correction`, or else with a new
+// sign if she's ready for one, or else with an ordinary word.
 fn Drill.resume(
   take words: Frozen<Words>,
   take progress: Progress,
@@ -119,6 +121,7 @@ fn Drill.resume(
   take recent: List<Word>,
   take rng: Rng,
   today: Day,
+  correction: [Piece] = [],
 ) -> Drill {
   claim identical(result.progress, old progress)
   claim result.passes_nothing_over(today)
@@ -142,6 +145,8 @@ fn Drill.resume(
     )
   } else if tally.close(readable, progress, today) is some(summary) {
     :reviewed(summary)
+  } else if follow_up.choose_word(readable, recent.last(), correction, edit rng) is some(word) {
+    :reading(word)
   } else if practice.is_ready_for_more(readable, progress)
       and next_lesson(words.value, progress) is some(lesson) {
     :meeting(lesson)
@@ -190,7 +195,10 @@ pub fn Drill.move_on(edit self, today: Day) {
   if @stage is :reading(_) { return }
   var progress = @progress
   if @stage is :meeting(lesson) { progress.introduce(lesson.sign, today) }
-  self = Drill.resume(@words, progress, @tally, @recent, @rng, today)
+
+  // A mix-up in a review isn't followed, even if nothing is due any more.
+  correction = if @stage is :correcting(_, pieces) and @left_to_review == 0 { pieces } else { [] }
+  self = Drill.resume(@words, progress, @tally, @recent, @rng, today, correction)
 }
 
 // Offers the next sign now, for someone who already knows the ones so far.
