@@ -1,5 +1,5 @@
-// Plays the drill over many days, beside a plain model of the schedule and the review. The model
-// uses none of their code.
+// Plays the drill over many days, beside a plain model of the schedule, the review and the word
+// after a mix-up. The model uses none of their code.
 import json
 import ./drill { Drill }
 import ./kana { Kana }
@@ -10,10 +10,15 @@ import ./word_list
 const lists: [Str] = ["ねこ いぬ うみ こいぬ みみ こ", "ねこ そら ここ", "うみ"]
 const gaps = [0, 1, 2, 4, 8, 16, 32, 32]
 
+// The signs of those lists that look like another.
+const lookalikes =
+  Map<Kana, Kana>.of_pairs([(:ne, :nu), (:nu, :ne), (:i, :ko), (:ko, :i), (:u, :ra), (:ra, :u)])
+
 // At any stage but a word, each kind of answer is just Enter.
 type Step =
   | right
   | miss(at: u8)
+  | mix_up(places: u8)  // Each bit stands for a sign of the word.
   | extra_letter
   | skip_ahead
   | restart(list: u8)
@@ -36,6 +41,9 @@ type Model {
   gap: Map<Kana, Int> = Map(),
   due: Map<Kana, Int> = Map(),
   last: Word? = none,
+  is_in_review: Bool = false,
+  // The signs of the last word that she took for their lookalikes, from the left.
+  mixed_up: List<Kana> = [],
   answered: Set<Kana> = Set(),
   had_gap_0: Set<Kana> = Set(),
   // The signs whose gaps have grown since the date last changed.
@@ -89,9 +97,19 @@ fn Model.review_words(self) -> List<Word> {
   kept.filter(word => @due_in([word]).size == most)
 }
 
+fn Model.follow_up_words(self) -> List<Word> {
+  if @is_in_review { return [] }
+  others = @readable().filter(word => word != @last)
+  shown = @mixed_up.first_where(sign => signs_of(others).has(lookalikes[sign])) else return []
+  kept = others.filter(word => word.signs.has(lookalikes[shown]))
+  if signs_of(kept).has(shown) { kept.filter(word => word.signs.has(shown)) } else { kept }
+}
+
 // Checks the stage that the drill has just chosen.
 fn Model.check(edit self, drill: Drill) {
   left = @due_in(@readable())
+  follow_ups = @follow_up_words()
+  (@is_in_review, @mixed_up) = (not left.is_empty(), [])
   if not left.is_empty() {
     expect drill.stage is :reading(_) and drill.left_to_review == left.size
     :reading(word) = drill.stage else return
@@ -103,6 +121,7 @@ fn Model.check(edit self, drill: Drill) {
     }
   } else if @answered.is_empty() {
     expect drill.stage is :reading(_) | :meeting(_) and drill.left_to_review == 0
+    expect follow_ups.is_empty() or (drill.stage is :reading(word) and follow_ups.has(word))
   } else {
     :reviewed(card) = drill.stage else panic("there's no card")
     expect card.answered == @answered.size and card.forgotten.size == @had_gap_0.size
@@ -115,7 +134,7 @@ fn Model.check(edit self, drill: Drill) {
 
 fn start(edit model: Model, list: Int, progress: Progress, seed: Int) -> Drill {
   words = word_list.parse(lists[list % lists.size].replace(" ", "\n")).words
-  model = Model { ..model, words, last: none, answered: Set(), had_gap_0: Set() }
+  model = Model { ..model, words, last: none, mixed_up: [], answered: Set(), had_gap_0: Set() }
   saved = json.decode_saved<Progress>(json.encode(progress))
   drill = Drill.new(words, saved, model.today, seed)
   model.check(drill)
@@ -134,6 +153,17 @@ fn press_enter(edit drill: Drill, edit model: Model, step: Step) {
   if step is :miss(at) {
     typed[at % typed.size] = "?"
     misread.push(word.signs[at % typed.size])
+  }
+
+  if step is :mix_up(places) {
+    for at, sign in word.signs {
+      other = lookalikes.get(sign) else continue
+      if (places >> at) % 2 == 0 { continue }
+      typed[at] = other.spellings[0]
+      misread.push(sign)
+    }
+
+    model.mixed_up = misread
   }
 
   model.answer(word, misread)
@@ -164,9 +194,12 @@ test "the drill agrees with a plain model, whatever she does and whenever" (
   opening: List<Step> = [:right, :right, :right, :right, :right, :skip_ahead, :right, :wait(:night)]
   for step in opening + steps {
     match step {
-      :right | :miss(_) | :extra_letter => press_enter(edit drill, edit model, step)
+      :right | :miss(_) | :mix_up(_) | :extra_letter => press_enter(edit drill, edit model, step)
       :review => finish_review(edit drill, edit model)
-      :skip_ahead => drill.skip_ahead()
+      :skip_ahead => {
+        drill.skip_ahead()
+        if drill.stage is :meeting(_) { model.mixed_up = [] }
+      }
       :restart(list) => drill = start(edit model, list, drill.progress, seed)
       :wait(wait) => (model.today, model.grown) = (model.today + wait.days, Set())
     }

@@ -60,6 +60,18 @@ drill.press("?\r", "you typed")
 drill.press("\r", "Review:")
 drill.quit()
 
+# She has met every sign, and none is due. Whichever word comes, she reads ね as れ, which few have.
+os.mkdir("mix_up")
+with open("mix_up/progress.json", "w", encoding="utf-8") as file:
+    slots = {sign: {"gap": 1, "due": 20_879} for sign in SIGNS}  # That's 2027-03-02.
+    json.dump({"readings": {sign: [] for sign in SIGNS}, "schedule": {"slots": slots}}, file)
+without_re = ["ねね" + word.replace("れ", "る") for word in words]
+drill = Drill("mix_up", without_re + ["ねねれあ", "ねねれい"], opening="Type how")
+drill.press("rerere\r", "you typed")
+drill.press("\r", "Type how")
+drill.press("?\r", "you typed")
+assert drill.quit()["れ"][-1:] == ["skipped"]
+
 drill = Drill("quoted", [f'"{word}","a ""good"" dog, puppy","n5"' for word in words])
 drill.press("\r" * 5, "Type how")
 drill.press("?\r", '"good"')
