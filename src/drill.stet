@@ -37,6 +37,18 @@ pub type Drill {
     every sign in word.signs { @progress.readings.has(sign) }
   }
 
+  // A correction is of the latest word, which is from the list, and its misread signs have started
+  // their runs again. So no lesson is overdue when a word follows a mix-up.
+  claim if @stage is :reading(word) { @words.value.has(word) }
+  claim if @stage is :correcting(word, pieces) {
+    @recent.last() == word
+      and @words.value.has(word)
+      and @progress.can_read(word)
+      and every sign: Kana {
+        if is_blamed(sign, pieces) { word.signs.has(sign) and @progress.streak(sign) == 0 }
+      }
+  }
+
   // The sign on offer is new, some word needs it, and no other would unlock more words.
   claim if @stage is :meeting(lesson) { is_best(lesson.sign, @words.value, @progress) }
 
@@ -102,6 +114,16 @@ spec fn Drill.passes_nothing_over(self, today: Day) -> Bool {
         })))
 }
 
+// If the correction of `last` has a mix-up with a word to ask, she's asked that word, unless a
+// review or its card comes.
+spec fn Drill.follows_mix_up(self, last: Word?, correction: [Piece]) -> Bool {
+  readable = @words.value.filter(word => @progress.can_read(word))
+  @left_to_review > 0
+    or @stage is :reviewed(_)
+    or follow_up.has_no_word(readable, last, correction)
+    or (@stage is :reading(asked) and follow_up.is_fitting(asked, readable, last, correction))
+}
+
 pub fn Drill.new(take words: Words, take progress: Progress, today: Day, seed: Int) -> Drill {
   claim terminates
   claim never panics
@@ -123,9 +145,14 @@ fn Drill.resume(
   today: Day,
   correction: [Piece] = [],
 ) -> Drill {
+  proved require every sign: Kana {
+    if is_blamed(sign, correction) { not is_overdue(words.value, progress) }
+  }
+
   claim identical(result.progress, old progress)
   claim result.passes_nothing_over(today)
   claim result.stage is not :correcting(_, _)
+  claim result.follows_mix_up((old recent).last(), correction)
 
   readable = words.value.filter(word => progress.can_read(word))
   prove every word in readable { progress.can_read(word) }
@@ -192,6 +219,10 @@ pub fn Drill.move_on(edit self, today: Day) {
   claim if old @stage is :meeting(lesson) { @progress.schedule.is_new(lesson.sign, today) }
   claim if old @stage is not :reading(_) { @passes_nothing_over(today) }
 
+  claim if old @stage is :correcting(word, pieces) and old @left_to_review == 0 {
+    @follows_mix_up(word, pieces)
+  }
+
   if @stage is :reading(_) { return }
   var progress = @progress
   if @stage is :meeting(lesson) { progress.introduce(lesson.sign, today) }
@@ -252,6 +283,9 @@ pub fn Drill.submit(edit self, typed: Answer, today: Day) -> Bool {
   claim if @stage is :correcting(word, shown) {
     old @stage is :reading(asked) and asked == word and shown == divide(word, typed)
   }
+
+  // Its correction is in a review just if the word was.
+  claim result or @left_to_review == old @left_to_review
 
   // No answer touches a sign that isn't in the word.
   claim if old @stage is :reading(word) {
