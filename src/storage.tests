@@ -1,9 +1,10 @@
 // These tests run whole processes on a simulated machine.
 import extra/tui
 import server/scenarios {
-  HostProcess, becomes_true, power_loss, read_file, run_command, set_disk_fault, start_command,
-  wait, write_file,
+  HostProcess, becomes_true, main_host, power_loss, read_file, remove_file, run_command,
+  set_disk_fault, start_command, wait, write_file,
 }
+import ./kana { Kana }
 import ./main
 
 fn screen(process: HostProcess) -> Text {
@@ -127,5 +128,73 @@ test "a save that failed is made good by the next answer, or on stopping" with s
     wait(10s)
     power_loss()
     expect saved().contains(`"ね":[{"mistaken_for":"れ"}`)
+  })
+}
+
+const changed_reason = "it was changed outside this drill, so quit and start again"
+
+// Looks at each lesson for a second, and leaves it.
+fn leave_lessons(process: HostProcess, count: Int) {
+  for _ in 0..count {
+    press(process, "+", "New sign")
+    wait(1s)
+    process.type_text("\r")
+    wait(100ms)
+  }
+}
+
+fn says_it_was_changed(process: HostProcess) -> Bool {
+  screen(process).words().list().join(" ").contains("Your progress isn't saved: {changed_reason}")
+}
+
+fn expect_to_quit_unsaved(process: HostProcess) {
+  process.type_text("\x1b")
+  expect process.wait_for_exit(5s) == 1
+  output = process.terminal_output() + process.stderr()
+  expect output.contains("kana: your latest progress isn't saved: {changed_reason}")
+  expect not output.contains("Next review")
+}
+
+test "a drill that's left open doesn't erase another's progress on the same path" with scenarios {
+  scenarios.run(main.main, autostart: false, () => {
+    first = start_drill()
+    leave_lessons(first, 1)
+    if each(false, true) { io.rename("mine", "old") } else { io.remove_tree("mine") }
+
+    second = start_drill()
+    leave_lessons(second, 6)
+    second.type_text("\x1b")
+    expect second.wait_for_exit(5s) == 0
+    newer = saved()
+
+    leave_lessons(first, 1)
+    expect says_it_was_changed(first) and screen(first).contains("え is e.")
+    expect_to_quit_unsaved(first)
+    expect saved() == newer
+    press(start_drill(), "", "6 signs,")
+  })
+}
+
+test "a file that's put in place during a run is left alone" with scenarios {
+  scenarios.run(main.main, autostart: false, () => {
+    drill = start_on_one_word()
+    backup = `{"readings":{` + Kana.all.map(sign => "\"{sign}\":[]").join(",") + "}}"
+    other = if each(false, true) { backup } else { "oops" }
+    write_file("mine/progress.json", other)
+    press(drill, "neko\r", "✓")
+    expect says_it_was_changed(drill)
+    expect_to_quit_unsaved(drill)
+    expect saved() == other
+  })
+}
+
+test "an exact copy of the file, or none, is saved over with no notice" with scenarios {
+  scenarios.run(main.main, autostart: false, () => {
+    drill = start_on_one_word()
+    own = saved()
+    remove_file("mine/progress.json")
+    if each(false, true) { write_file("mine/progress.json", own) }
+    press(drill, "neko\r", "✓")
+    expect not screen(drill).contains("isn't saved") and saved().contains(`"ね":["right"]`)
   })
 }
