@@ -198,3 +198,76 @@ test "an exact copy of the file, or none, is saved over with no notice" with sce
     expect not screen(drill).contains("isn't saved") and saved().contains(`"ね":["right"]`)
   })
 }
+
+// A number picks one of the open drills, or one of the files that there have been.
+type Event =
+  | start
+  | practice(u8)
+  | quit(u8)
+  | hang_up(u8)
+  | restore(u8)
+  | remove_file
+  | replace_folder
+
+type Events = List<Event> where it.size <= 20
+
+// `seen` is what the drill last read or saved.
+data OpenDrill { process: HostProcess, seen: Text?, is_unsaved: Bool = false }
+
+fn open_drill() -> OpenDrill {
+  process = start_command("--data mine --words list.txt", has_terminal: true)
+  wait(1s)
+  OpenDrill { process, seen: read_file("mine/progress.json") }
+}
+
+// Makes a change to her progress, whatever the screen shows.
+fn practice(process: HostProcess, turn: Int) {
+  if screen(process).contains("New sign") { return leave_lessons(process, 1) }
+  process.type_text(if turn % 2 == 0 { "\rneko\r" } else { "\rreko\r" })
+  wait(1s)
+}
+
+test "whatever befalls the file, a drill saves just when it's missing or as that drill last saw it" (
+  events: Events,
+) with scenarios {
+  scenarios.run(main.main, autostart: false, () => {
+    write_file("list.txt", "ねこ")
+    var drills = List<OpenDrill>(), files: List<Text> = ["", `{"readings":{"あ":[]}}`]
+    opening: List<Event> = [:start, :replace_folder, :start]
+    for turn, event in opening + events {
+      before = read_file("mine/progress.json")
+      if before is some(file) { _ = files.push_unique(file) }
+      drills.retain(drill => drill.process.exit_code() is none)
+      match event {
+        :start => drills.push(open_drill())
+        :restore(pick) => write_file("mine/progress.json", files[pick % files.size])
+        :remove_file => io.remove("mine/progress.json")
+        :replace_folder => {
+          io.rename("mine", "./old-{turn}")
+          io.make_folders("mine")
+        }
+        :practice(pick) | :quit(pick) | :hang_up(pick) => {
+          if drills.is_empty() { continue }
+          edit drill = drills[pick % drills.size]
+          may_save = before is none or before == drill.seen
+          if event is :practice(_) {
+            practice(drill.process, turn)
+            drill.is_unsaved = true
+            expect says_it_was_changed(drill.process) == not may_save
+          } else if event is :quit(_) {
+            drill.process.type_text("\x1b")
+            expect drill.process.wait_for_exit(5s)
+              == if drill.is_unsaved and not may_save { 1 } else { 0 }
+          } else {
+            drill.process.signal(:hup)
+            expect drill.process.wait_for_exit(1m) is not none
+          }
+
+          after = read_file("mine/progress.json")
+          expect (after != before) == (drill.is_unsaved and may_save)
+          if after != before { (drill.seen, drill.is_unsaved) = (after, false) }
+        }
+      }
+    }
+  })
+}
