@@ -18,6 +18,7 @@ None.
    than there are due signs.
 10. Outside a review, when I take a sign for its lookalike and there's a word to ask for it, that word
     comes next. The mix-up still counts only against the sign that I was shown.
+11. A drill never erases saved progress that it hasn't seen.
 
 ## Other rules
 - There are 75 signs. が, ぱ and each of the small ゃ, ゅ, ょ and っ are introduced on their own.
@@ -98,5 +99,8 @@ None.
   one `"`. Any other meaning keeps its quotes, even after a comma and a space.
 - 、 counts as a comma between a word and its meaning, and nowhere else.
 - A damaged progress file is left alone, and the program won't start until it's mended or removed.
-- Only one drill at a time can use a progress folder.
+- A second drill on a progress folder is refused, unless the folder was replaced after the first began.
+- A save fails, with "it was changed outside this drill, so quit and start again", if the file holds
+  anything but what this drill last read or wrote. A missing file is written afresh, but a missing
+  folder isn't. Quitting with nothing left to save doesn't look at the file.
 - If a save fails, the drill says so and goes on. It tries again at the next change, and on quitting.

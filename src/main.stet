@@ -15,7 +15,7 @@ import ./calendar { Calendar }
 import ./drill { Drill }
 import ./progress { Progress }
 import ./review
-import ./storage
+import ./storage { ProgressFile }
 import ./view
 import ./word_list { WordList }
 
@@ -38,38 +38,39 @@ type Failure { message: LogLine }
 // The saved progress is replaced only by a drill that has locked the folder and then read it, and
 // nothing else writes a file.
 claim before storage.load(folder) { storage.lock(folder) returned _ }
-claim before storage.save(_, _) { storage.load returned _ }
-claim never uses files except [files.read, storage.lock, storage.save]
+claim before ProgressFile.save(_, _) { storage.load returned _ }
+claim never uses files except [files.read, storage.lock, ProgressFile.save]
 
 // `last_tried` is the progress as of the latest save, whether or not that worked.
-type State { app: App, last_tried: Progress, is_unsaved: Bool = false }
+type State { app: App, file: ProgressFile, last_tried: Progress, is_unsaved: Bool = false }
 
 // The view runs several times for each key, but this saves once for each change. The drill goes on
 // after a failure, and the next change tries again.
-fn autosave(folder: Path, edit state: State) {
+fn autosave(edit state: State) {
   claim identical(state.app.drill, old state.app.drill)
   claim if old state.app.drill.progress == old state.last_tried {
     identical(state, old state)
   } else {
-    state.is_unsaved or any storage.save(_, saved) returned _ { saved == state.app.drill.progress }
+    state.is_unsaved
+      or any ProgressFile.save(_, saved) returned _ { saved == state.app.drill.progress }
   }
 
   if state.app.drill.progress == state.last_tried { return }
   state.last_tried = state.app.drill.progress
   state.is_unsaved = false
-  storage.save(folder, state.last_tried) catch e {
+  state.file.save(state.last_tried) catch e {
     state.is_unsaved = true
     state.app.notice = "Your progress isn't saved: {e}"
   }
 }
 
 // Takes over the terminal, runs the view until it ends, and then puts the terminal back.
-fn run_on_screen(folder: Path, calendar: Calendar, edit state: State) -> ui.Ending {
+fn run_on_screen(calendar: Calendar, edit state: State) -> ui.Ending {
   (ending, received) = terminal.full_screen(time_to_stop, screen => with ScreenIo = screen.io() {
     // Without the mouse, she can select a word and copy it.
     options = ui.Options { uses_mouse: false }
     ui.run(edit state, options, (edit draft, edit provider) => with ui.View = edit provider {
-      autosave(folder, edit draft)
+      autosave(edit draft)
       view.show(edit draft.app, calendar.today())
     })
   }) catch e {
@@ -115,7 +116,7 @@ fn run(options: Options) -> ui.Ending {
     }
   }
 
-  var progress = storage.load(folder) catch e {
+  var (file, progress) = storage.load(folder) catch e {
     fail Failure {
       message: match e {
         json.Error(reason) => "{storage.file_in(folder).display()} is damaged: {reason}"
@@ -132,10 +133,10 @@ fn run(options: Options) -> ui.Ending {
     notice: zone_notice + list.describe_skipped(),
   }
 
-  var state = State { app, last_tried: progress }
-  ending = run_on_screen(folder, calendar, edit state)
+  var state = State { app, file, last_tried: progress }
+  ending = run_on_screen(calendar, edit state)
   if state.is_unsaved or state.app.drill.progress != state.last_tried {
-    storage.save(folder, state.app.drill.progress) catch e {
+    state.file.save(state.app.drill.progress) catch e {
       fail Failure { message: "your latest progress isn't saved: {e}" }
     }
   }

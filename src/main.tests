@@ -40,7 +40,9 @@ test "it says so if there's no terminal" {
   expect main() == 1 and Log.lines.any(line => line.contains("can't use the terminal"))
 }
 
-fn saved_signs() -> Text { word.glyphs(storage.load("mine").readings.keys()) }
+fn saved_progress() -> Progress { storage.load("mine").1 }
+
+fn saved_signs() -> Text { word.glyphs(saved_progress().readings.keys()) }
 
 test "however it's stopped, the next run carries on" {
   run_as_written()
@@ -102,7 +104,7 @@ test "signs that she met in one list count in another" {
   use_list("はい yes")
   Stdin.after(1s, "hai\r")
   Stdin.after(2s, "\x1b")
-  expect main() == 0 and storage.load("mine").streak(:ha) == 1
+  expect main() == 0 and saved_progress().streak(:ha) == 1
 }
 
 test "a list that can't be used is refused, with the reason" {
@@ -118,7 +120,7 @@ test "a list that can't be used is refused, with the reason" {
 
 // The sign's gap and due day, as they're saved.
 fn saved_slot(sign: Kana) -> Text {
-  slot = storage.load("mine").schedule.slots[sign]
+  slot = saved_progress().schedule.slots[sign]
   "{slot.gap} {Date.from_day_number(slot.due)}"
 }
 

@@ -1,10 +1,16 @@
 // Keeps her progress in a folder between runs.
+import file_changes { Snapshot }
 import io
 import json
 import settings
 import ./progress { Progress }
 
 pub data InUse {}
+pub data Changed {}
+
+pub Changed is Shown {
+  fn text(self) -> LogLine { "it was changed outside this drill, so quit and start again" }
+}
 
 pub fn default_folder() -> Path fails settings.Invalid {
   settings.path("XDG_DATA_HOME/kana")
@@ -21,22 +27,67 @@ pub program_only fn lock(folder: Path) -> io.Lock {
 
 pub fn file_in(folder: Path) -> Path { "{folder}/progress.json" }
 
+// The lock stays with a folder that's moved, and doesn't keep out a restored backup. So a drill
+// remembers what its file held, and replaces nothing else.
+pub type ProgressFile {
+  folder: Path,
+  // What this drill last read or saved.
+  seen: List<u8>?,
+  // What it has since tried to save. A save can fail after the new file is in place.
+  unconfirmed: List<u8>? = none,
+}
+
 // A damaged file is a failure and not a fresh start, since the next save would erase it.
-pub fn load(folder: Path) -> Progress {
+pub fn load(folder: Path) -> (ProgressFile, Progress) {
   claim if succeeds {
-    io.read returned _ or io.read failed io.Error { reason: :missing, .. }
+    result.0.unconfirmed is none
+      and if result.0.seen is some(seen) {
+        any io.read(_, _) returned contents { contents == seen }
+      } else {
+        io.read failed io.Error { reason: :missing, .. }
+      }
   }
 
   claim if succeeds { json.decode_saved<Progress> never failed }
 
-  saved = io.read(file_in(folder)) catch io.Error { reason: :missing, .. } { return Progress.new() }
-  json.decode_saved<Progress>(saved)
-}
-
-pub fn save(folder: Path, progress: Progress) {
-  claim if succeeds {
-    any io.save(_, saved, _) returned _ { saved == json.encode(progress).bytes }
+  saved = io.read(file_in(folder)) catch io.Error { reason: :missing, .. } {
+    return (ProgressFile { folder, seen: none }, Progress.new())
   }
 
-  io.save(file_in(folder), json.encode(progress))
+  (ProgressFile { folder, seen: saved }, json.decode_saved<Progress>(saved))
+}
+
+pub fn ProgressFile.save(edit self, progress: Progress) {
+  claim if succeeds {
+    any Snapshot.replace_if_unchanged(_, _, saved, _) returned _ {
+      saved == json.encode(progress).bytes
+    }
+  }
+
+  // It never replaces what it hasn't seen, and a refusal doesn't make it count as seen.
+  claim before Snapshot.replace_if_unchanged(found, _, _, _) {
+    found.bytes is none or found.bytes == old @seen or found.bytes == old @unconfirmed
+  }
+
+  claim if succeeds {
+    @seen == json.encode(progress).bytes and @unconfirmed is none
+  } else {
+    (@seen == old @seen or @seen == old @unconfirmed)
+      and (@unconfirmed == old @unconfirmed or @unconfirmed == json.encode(progress).bytes)
+  }
+
+  path = file_in(@folder)
+  found = file_changes.snapshot(path)
+  if found.bytes is not none {
+    if found.bytes != @seen and found.bytes != @unconfirmed { fail Changed {} }
+    @seen = found.bytes
+  }
+
+  contents = json.encode(progress).into_bytes()
+  @unconfirmed = contents
+  found.replace_if_unchanged(path, contents) catch io.Error { reason: :changed, .. } {
+    fail Changed {}
+  }
+
+  @seen = @unconfirmed.take()
 }

@@ -199,6 +199,32 @@ test "an exact copy of the file, or none, is saved over with no notice" with sce
   })
 }
 
+test "a save that fails at any point isn't later taken for a change from outside" with scenarios {
+  scenarios.run(main.main, autostart: false, () => {
+    drill = start_on_one_word()
+    for turn in 0..2 {
+      set_disk_fault(:error_after(each(0..3)), optional: true)
+      practice(drill, turn)
+    }
+
+    set_disk_fault(:ok)
+    practice(drill, 2)
+    expect not screen(drill).contains("isn't saved")
+    expect saved().contains(`"こ":["right","right","right"]`)
+  })
+}
+
+test "a folder that's moved away and then back is saved to again" with scenarios {
+  scenarios.run(main.main, autostart: false, () => {
+    drill = start_on_one_word()
+    io.rename("mine", "old")
+    press(drill, "neko\r", "no such file or folder")
+    io.rename("old", "mine")
+    press(drill, "ne?\r", "you typed")
+    expect saved().contains(`"こ":["right","skipped"]`)
+  })
+}
+
 // A number picks one of the open drills, or one of the files that there have been.
 type Event =
   | start
