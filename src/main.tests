@@ -234,3 +234,13 @@ test "the calendar's last day has a next review" {
   visit("\r")
   expect left_on_terminal() == "Next review: 1 sign on 10000-01-01."
 }
+
+test "one Enter too many doesn't skip the next lesson, and isn't kept for later" {
+  run_as_written()
+  if each(false, true) { Env.arguments += ["--today", "2027-03-01"] }
+  Stdin.after(1s, "\r")
+  Stdin.after(1s + each(0s, 100ms), "\r")
+  (later, lesson, signs) = each(("x", "い is i.", "は"), ("\r", "え is e.", "はい"))
+  visit(later, after: 2s)
+  expect last_screen().contains(lesson) and saved_signs() == signs
+}
