@@ -31,6 +31,14 @@ pub fn Learner.press(edit self, keys: Str = "") -> Text {
     .text()
 }
 
+// The screen takes a moment to be drawn, and then she looks at it for this long.
+pub fn Learner.look(edit self, time: Duration) {
+  for step in [1ms, time] {
+    _ = @press()
+    @session.advance(step)
+  }
+}
+
 pub fn Learner.asked(self) -> Word {
   :reading(word) = @app.drill.stage else panic("no word is being asked")
   word

@@ -225,6 +225,23 @@ test "a folder that's moved away and then back is saved to again" with scenarios
   })
 }
 
+test "the time that a slow save keeps a lesson off the screen doesn't count as seeing it"
+    with scenarios {
+  scenarios.run(main.main, autostart: false, () => {
+    drill = start_drill()
+    wait(1s)
+    set_disk_fault(:slow(1s))
+    drill.type_text("\r")
+    wait(700ms)
+    drill.type_text("\r")
+    while screen(drill).contains("は is ha.") { wait(50ms) }
+    wait(300ms)
+    drill.type_text("\r")
+    wait(10s)
+    expect screen(drill).contains("い is i.")
+  })
+}
+
 // A number picks one of the open drills, or one of the files that there have been.
 type Event =
   | start

@@ -1,0 +1,44 @@
+// Enter leaves a lesson just when it has been on the screen for half a second. These tests use the
+// keys, and keep their own time by what the screen shows.
+import ./learner { Learner, day, words_of }
+
+// She begins with a review of あ, and never runs out of lessons.
+fn at_review() -> Learner {
+  var progress = Progress.new()
+  progress.introduce(:a, day("03-01"))
+  list = "あ かきくけこさしすせそたちつてとなにぬねのはひふへほまみむめもやゆよ"
+  Learner(words_of(list), progress, day("03-02"), 1)
+}
+
+fn Learner.signs_met(self) -> Int { @app.drill.progress.readings.size }
+
+table Keys     | text: Str {
+  enter        | "\r"
+  enter_twice  | "\r\r"
+  right_answer | "a\r\r"
+  wrong_answer | "?\r"
+  next_sign    | "+\r"
+  chart        | "\t"
+  letter       | "x"
+}
+
+// Each has a pause before it, in tenths of a second.
+type Presses = List<(u8, Keys)> where it.size <= 30
+
+test "whatever she presses and whenever, a sign takes half a second of its lesson and then Enter" (
+  presses: Presses,
+) {
+  var learner = at_review(), seen_for = 0s
+  for (pause, keys) in presses {
+    is_at_lesson = learner.press().contains("New sign")
+    time = 100ms * (pause % 8)
+    if time > 0s { learner.look(time) }
+    if is_at_lesson { seen_for += time }
+
+    met = learner.signs_met()
+    is_leaving = is_at_lesson and keys.text.contains("\r") and seen_for >= 500ms
+    _ = learner.press(keys.text)
+    expect learner.signs_met() == if is_leaving { met + 1 } else { met }
+    if is_leaving { seen_for = 0s }
+  }
+}
