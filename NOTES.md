@@ -19,11 +19,14 @@ None.
 10. Outside a review, when I take a sign for its lookalike and there's a word to ask for it, that word
     comes next. The mix-up still counts only against the sign that I was shown.
 11. A drill never erases saved progress that it hasn't seen.
+12. A sign counts as introduced only after I've had half a second to see its lesson.
 
 ## Other rules
 - There are 75 signs. が, ぱ and each of the small ゃ, ゅ, ょ and っ are introduced on their own.
 - When signs unlock equally many words, the one whose words are nearest to readable comes first. A
   sign that no word in the list has is never introduced.
+- A lesson's half second runs from when it's drawn. It pauses while the chart is open or Ctrl-Z has
+  suspended the drill, and then goes on. An earlier Enter isn't kept, and doesn't clear a notice.
 - A sign is learned after four right readings in a row. Outside a review, the next sign comes when
   the newest one is learned and each of the others was right when last read, or while fewer than five
   words can be read. A sign that's in no readable word holds nothing up.

@@ -1,8 +1,12 @@
 // The state of the interface, and what the keys do to it.
 import ./drill { Drill }
+import ./kana { Kana }
 import ./marking { Answer }
 import ./schedule { Day }
+import ./stopwatch { Stopwatch }
 import ./word { Word }
+
+const min_lesson_time = 500ms
 
 pub data App {
   drill: Drill,
@@ -10,6 +14,8 @@ pub data App {
   // The word before this one, if she read it right.
   just_read: Word? = none,
   is_chart_open: Bool = false,
+  // How long the lesson has been on the screen, if she's at one.
+  lesson_time: Stopwatch = Stopwatch.new(),
   // Stays until the next key.
   notice: Text = "",
 }
@@ -25,13 +31,29 @@ pub fn App.type_char(edit self, char: Char) {
 
 pub fn App.erase(edit self) { @typed = @typed.first_bytes(max(@typed.size - 1, 0)) }
 
-pub fn App.enter(edit self, today: Day) {
+// One Enter too many mustn't introduce a sign that she hasn't seen.
+pub fn App.is_early_for_enter(self, now: Duration) -> Bool {
+  @drill.stage is :meeting(_) and @lesson_time.total(now) < min_lesson_time
+}
+
+pub fn App.enter(edit self, today: Day, now: Duration) {
+  // A sign is introduced just when its lesson has had half a second.
+  claim every sign: Kana {
+    @drill.progress.has_met(sign)
+      == (old @drill.progress.has_met(sign)
+        or (old @drill.stage is :meeting(lesson)
+          and lesson.sign == sign
+          and old @lesson_time.total(now) >= 500ms))
+  }
+
   claim if old @drill.stage is not :reading(_) or old @typed.is_empty() {
     @drill.progress.keeps(old @drill.progress)
   }
 
+  if @is_early_for_enter(now) { return }
   :reading(word) = copy @drill.stage else {
     @just_read = none
+    @lesson_time = Stopwatch.new()
     return @drill.move_on(today)
   }
 

@@ -14,7 +14,8 @@ fn is_asked_every_word(words: List<Word>, progress: Progress, seed: Int, max_tur
   var app = App { drill: Drill.new(words, progress, today, seed) }, asked = Set<Text>()
   for turn in 0..max_turns {
     :reading(word) = copy app.drill.stage else {
-      app.enter(today)
+      app.lesson_time.start(0s)
+      app.enter(today, 1s)
       continue
     }
 
@@ -22,7 +23,7 @@ fn is_asked_every_word(words: List<Word>, progress: Progress, seed: Int, max_tur
     answer = answers[turn % answers.size]
     for key in answer.chars { app.type_char(key) }
     expect app.typed == answer
-    app.enter(today)
+    app.enter(today, 1s)
     expect app.just_read == word
 
     _ = asked.add("{word}")

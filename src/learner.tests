@@ -39,6 +39,11 @@ pub fn Learner.look(edit self, time: Duration) {
   }
 }
 
+pub fn Learner.leave_lesson(edit self) -> Text {
+  @look(500ms)
+  @press("\r")
+}
+
 pub fn Learner.asked(self) -> Word {
   :reading(word) = @app.drill.stage else panic("no word is being asked")
   word

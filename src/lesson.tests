@@ -42,3 +42,41 @@ test "whatever she presses and whenever, a sign takes half a second of its lesso
     if is_leaving { seen_for = 0s }
   }
 }
+
+fn at_first_lesson(list: Str) -> Learner {
+  Learner(words_of(list), Progress.new(), day("03-01"), 1)
+}
+
+test "two Enters together stop at the lesson that follows a right answer or a correction" {
+  var learner = at_first_lesson("{List.filled_by(5, more => "あ".repeat(4 + more)).join(" ")} い")
+  _ = learner.leave_lesson()
+  _ = learner.press(learner.asked().usual_spelling() + each("", "q\r"))
+  learner.look(1s)
+  expect learner.press("\r\r").contains("い is i.") and learner.signs_met() == 1
+}
+
+test "so do two at a review's card, and + and Enter at a word" {
+  var learner = at_review()
+  (before, together) = each(("a\r", "\r\r"), ("", "+\r"))
+  _ = learner.press(before)
+  learner.look(1s)
+  expect learner.press(together).contains("New sign") and learner.signs_met() == 1
+}
+
+test "an early Enter changes nothing on the screen, but Tab and Esc work at once" {
+  var learner = at_first_lesson("ねこ")
+  learner.app.notice = "A notice."
+  lesson = learner.press()
+  expect learner.press("\r") == lesson
+  expect learner.press("\t").contains("due for review")
+  _ = learner.press("\t\x1b")
+  expect learner.session.has_quit()
+}
+
+// Neither a Session nor a simulated machine can suspend and resume, so this reads the clock.
+test "Ctrl-Z stops a lesson's clock" {
+  var learner = at_first_lesson("ねこ")
+  learner.look(300ms)
+  _ = learner.press("\x1a")
+  expect learner.app.lesson_time.total(1m) == 300ms
+}

@@ -44,13 +44,18 @@ fn saved_progress() -> Progress { storage.load("mine").1 }
 
 fn saved_signs() -> Text { word.glyphs(saved_progress().readings.keys()) }
 
+// Presses Enter once a second, so the last comes after `count` seconds.
+fn leave_lessons(count: Int) {
+  for second in 1..=count { Stdin.after(1s * second, "\r") }
+}
+
 test "however it's stopped, the next run carries on" {
   run_as_written()
-  Stdin.after(1s, "\r\r")
+  leave_lessons(2)
   match each("escape", "interrupt", "hang up") {
-    "escape" => Stdin.after(2s, "\x1b")
-    "interrupt" => Stdin.after(1s, "\x03")
-    else => Signals.after(2s, :hup)
+    "escape" => Stdin.after(3s, "\x1b")
+    "interrupt" => Stdin.after(2s, "\x03")
+    else => Signals.after(3s, :hup)
   }
 
   _ = main()
@@ -91,15 +96,16 @@ fn use_list(contents: [u8]) {
 test "an imported list sets the order, and its skipped lines are reported" {
   run_as_written()
   use_list("ぬの cloth\nネコ cat\nの of\n")
-  Stdin.after(1s, "\r\r")
-  Stdin.after(2s, "\x1b")
+  leave_lessons(2)
+  Stdin.after(3s, "\x1b")
   expect main() == 0 and saved_signs() == "のぬ"
   expect Stdout.out.contains("Skipped 1 line. Line 2: ネ isn't one of the signs taught here.")
 }
 
 test "signs that she met in one list count in another" {
   run_as_written()
-  Stdin.after(1s, "\r\r\x03")
+  leave_lessons(2)
+  Stdin.after(2s, "\x03")
   _ = main()
   use_list("はい yes")
   Stdin.after(1s, "hai\r")
@@ -204,7 +210,8 @@ test "Esc leaves a line about the review, once a word is readable" {
   use_list("ねこ\nいぬ\nうみ")
   visit("\r")
   expect left_on_terminal() == ""
-  visit("\r".repeat(5))
+  leave_lessons(4)
+  visit("\r", after: 5s)
   expect left_on_terminal() == "Next review: 6 signs on 2027-03-02."
 
   Stdin.after(1s, "\x03")
@@ -221,7 +228,8 @@ test "an answer at midnight in her zone begins the review" {
   use_list("じ\nぢ")  // The same answer suits either word.
   (wait, line) =
     each((5h + 58m, "Next review: 2 signs on 2027-03-02."), (6h, "Still to review: 1 sign."))
-  Stdin.after(1s, "\r\rji")
+  leave_lessons(2)
+  Stdin.after(2s, "ji")
   visit("\r", after: wait)
   expect last_screen().contains("Review: 1 sign left") == (wait == 6h)
   expect left_on_terminal() == line

@@ -36,7 +36,7 @@ fn Learner.parting_line(self) -> Text? {
 
 fn after_first_day() -> Learner {
   var learner = Learner(words_of(usual_list), Progress.new(), day("03-01"), 1)
-  _ = learner.press("\r".repeat(6))
+  for _ in 0..6 { _ = learner.leave_lesson() }
   for _ in 0..20 { expect not learner.answer().contains("Review") }
   learner
 }
@@ -159,7 +159,7 @@ test "a review comes before lessons, and leaves due the signs that the list has 
   learner.restart("03-02", "ねこ そら")
   expect learner.count() == "2 signs left" and "{learner.asked()}" == "ねこ"
   expect learner.press("+").contains("New sign")
-  expect learner.press("\r").contains("Review: 2 signs left")
+  expect learner.leave_lesson().contains("Review: 2 signs left")
   expect learner.review() == "ねこ"
   expect learner.card().starts_with("Review done: 2 of 2 signs remembered.")
   expect learner.press("\r").contains("New sign")

@@ -13,8 +13,9 @@ fn screen(process: HostProcess) -> Text {
   pane.frame(0).text()
 }
 
-// Types the keys, and waits for the screen to show the text.
+// Types the keys, and waits for the screen to show the text. At a lesson, she takes a second first.
 fn press(process: HostProcess, keys: Str, expected: Str) {
+  if screen(process).contains("New sign") { wait(1s) }
   process.type_text(keys)
   expect becomes_true(5s, () => screen(process).contains(expected))
 }
@@ -40,7 +41,9 @@ test "a second drill is refused while the first runs, and spoils nothing" with s
 
 test "what the screen has shown survives a power cut" with scenarios {
   scenarios.run(main.main, autostart: false, () => {
-    press(start_drill(), "\r\r", "2 signs,")
+    drill = start_drill()
+    press(drill, "\r", "1 sign,")
+    press(drill, "\r", "2 signs,")
     power_loss()
     press(start_drill(), "", "2 signs,")
   })
@@ -50,6 +53,7 @@ test "whatever fails during a save, the old progress or the new is there" with s
   scenarios.run(main.main, autostart: false, () => {
     first = start_drill()
     press(first, "\r", "1 sign,")
+    wait(1s)
     simulate(() => {
       first.type_text("\r")
       wait(1s)
@@ -67,7 +71,8 @@ fn start_on_one_word() -> HostProcess {
   write_file("list.txt", "ねこ cat")
   process = start_command("--data mine --words list.txt", has_terminal: true)
   press(process, "", "Read Kana")
-  press(process, "\r\r", "Type how")
+  while screen(process).contains("New sign") { leave_lessons(process, 1) }
+  press(process, "", "Type how")
   process
 }
 

@@ -17,7 +17,8 @@ const margin = 2
 
 // This runs several times for each key, so it changes the state only inside a handler.
 pub fn show(edit app: App, today: Day) {
-  handle_keys(edit app, today)
+  handle_keys(edit app, today, ui.elapsed())
+  time_lesson(edit app, ui.elapsed())
   ui.column(height: :fill, () => {
     ui.column(padding: (margin, 0), () => header(app))
 
@@ -28,8 +29,13 @@ pub fn show(edit app: App, today: Day) {
   })
 }
 
-fn handle_keys(edit app: App, today: Day) {
+fn handle_keys(edit app: App, today: Day, now: Duration) {
   ui.intercept_keys(event => {
+    // An early Enter does nothing, so it leaves the notice too.
+    if event is :key(:enter, :plain) and app.is_early_for_enter(now) { return true }
+
+    // Ctrl-Z gives the screen back to the shell.
+    if event is :key(:char('z'), :ctrl) { app.lesson_time.stop(now) }
     app.notice.clear()
     if event is :key(:char(char), :plain) and not app.is_chart_open { app.type_char(char) }
     false
@@ -41,16 +47,31 @@ fn handle_keys(edit app: App, today: Day) {
   }
 
   is_reading = app.drill.stage is :reading(_)
-  if ui.is_pressed(:enter, help: if is_reading { "check" } else { "go on" }) { app.enter(today) }
+  if ui.is_pressed(:enter, help: if is_reading { "check" } else { "go on" }) {
+    app.enter(today, now)
+  }
 
   // Some terminals send Ctrl-H for Backspace.
   if ui.is_pressed(:backspace) or ui.is_pressed(:char('h'), mods: :ctrl) { app.erase() }
-  if ui.is_pressed(:tab, help: "chart") { app.is_chart_open = true }
+  if ui.is_pressed(:tab, help: "chart") {
+    app.is_chart_open = true
+    app.lesson_time.stop(now)
+  }
+
   if is_reading and app.drill.readable_count < app.drill.words.size {
     if ui.is_pressed(:char('+'), help: "next sign now") { app.skip_ahead() }
   }
 
   if ui.is_pressed(:escape, help: "quit") { ui.quit() }
+}
+
+// Choosing a sign and saving can be slow, so a lesson's time doesn't start at the key that brings
+// it. It starts at a timer, which only fires once the lesson has been drawn.
+fn time_lesson(edit app: App, now: Duration) {
+  if app.is_chart_open or app.lesson_time.is_running() { return }
+  if app.drill.stage is :meeting(offer) and ui.every("drawn {offer.sign}", 1ms) {
+    app.lesson_time.start(now)
+  }
 }
 
 fn header(app: App) {

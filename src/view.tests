@@ -20,9 +20,20 @@ fn Player.new(list: Str, met: Str = "", size: (Int, Int) = (80, 24)) -> Player {
   Player { app: App { drill }, session: ui.Session.new(size) }
 }
 
-// Returns the text on the screen after these keys.
+// Returns the text on the screen after these keys. At a lesson, she takes a second first.
 fn Player.press(edit self, keys: Str) -> Text {
+  if @app.drill.stage is :meeting(_) {
+    for _ in 0..2 {
+      _ = @screen()
+      @session.advance(500ms)
+    }
+  }
+
   @session.send_keys(keys)
+  @screen()
+}
+
+fn Player.screen(edit self) -> Text {
   @session.render((edit provider) => with ui.View = edit provider { show(edit @app, today) }).text()
 }
 

@@ -29,8 +29,12 @@ fn main() {
   :started(child) = exec.start(program, options) else panic("it didn't start")
   terminal = Exec.stream(child, :input) else panic("it has no terminal")
   var screen = tui.Pane.new(80, 24, 0)
-  wait_for(terminal, edit screen, "は is ha.")
-  terminal.add("\r\r\r".bytes)
+  for lesson in ["は is ha.", "い is i.", "え is e."] {
+    wait_for(terminal, edit screen, lesson)
+    _ = tasks.sleep(1s)
+    terminal.add("\r".bytes)
+  }
+
   wait_for(terminal, edit screen, "Type how it sounds")
   terminal.add("\x1b".bytes)
 
