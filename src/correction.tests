@@ -1,5 +1,7 @@
 // How a correction fits the screen. These tests use the keys, and read its table back.
+import ./answer
 import ./learner { Learner }
+import ./word_list { built_in }
 
 // Each has one line of the table, from all of its rows, with no spaces. `below` is what's between
 // the table and the help.
@@ -70,4 +72,97 @@ test "otherwise it shows her mistake, and where signs are left out" {
   card = card_for(phrase, "ni{rest_of_phrase}", (40, 12))
   expect card.typed.starts_with("ni") and card.reading.starts_with("ko")
   expect card.signs.strip_suffix("…") is some(shown) and shown != "" and phrase.starts_with(shown)
+}
+
+// Whether `shown` is all of `whole`, but for the parts that a … stands for.
+fn is_excerpt(shown: Str, whole: Str) -> Bool {
+  (start, some(rest)) = shown.cut_text("…") else return shown == whole
+  left = (whole.strip_prefix(start) else return false).char_list()
+  for skipped in 0..=left.size {
+    if is_excerpt(rest, left[skipped..].map(char => "{char}").join("")) { return true }
+  }
+
+  false
+}
+
+// Some letters, which she types in place of others or between two, and may hold down.
+data Slip { at: u8, erased: Int where 0 <= it <= 3, letters: u8, repeats: u8? }
+type Slips = List<Slip> where it.size <= 8
+
+fn mangled(word: Word, slips: Slips) -> Text {
+  choices: [Str] = ["", "x", "?", "u", "shi", "tsu", "kya", "n'"]
+  var typed = "{word.usual_spelling()}"
+  for slip in slips {
+    at = slip.at % (typed.size + 1)
+    letters = choices[slip.letters % choices.size].repeat((slip.repeats else 1) % 64)
+    typed = "{typed[..at]}{letters}{typed[min(at + slip.erased, typed.size)..]}"
+  }
+
+  if answer.is_right(word.sounds(), typed) { "{typed}q" } else { typed }
+}
+
+// Her answer is cut short only where that's marked, and only once the tips have given way.
+fn expect_answer_to_outlast_tips(card: Card, typed: Str) {
+  expect is_excerpt(card.typed.replace("·", ""), typed)
+  if card.typed.contains("…") { expect card.below == "" }
+}
+
+data Room { columns: Int where 40 <= it <= 100, rows: Int where 12 <= it <= 30 }
+
+test "whatever she types, a built-in word and its reading are whole" (
+  pick: u16,
+  slips: Slips,
+  room: Room,
+) {
+  longest = built_in.words.filter(word => word.signs.size >= 6)
+  for word in [built_in.words[pick % built_in.words.size], longest[pick % longest.size]] {
+    typed = mangled(word, slips)
+    var learner = after_answer(word, typed)
+    for size in [(40, 12), (room.columns, room.rows)] {
+      card = learner.card_at(size)
+      expect card.signs == "{word}" and card.reading == word.usual_spelling()
+      expect_answer_to_outlast_tips(card, typed)
+    }
+  }
+}
+
+test "every built-in word is whole with extra letters after each of its own" {
+  extra = each("x", "xxxxxxxxx")
+  for word in built_in.words {
+    typed = extra + word.usual_spelling().char_list().map(letter => "{letter}{extra}").join("")
+    card = after_answer(word, typed).card_at((40, 12))
+    expect card.signs == "{word}" and card.reading == word.usual_spelling()
+  }
+}
+
+type Picks = List<u16> where 1 <= it.size <= 20
+type NoticeRows = Int where 0 <= it <= 3
+
+test "a phrase is whole, or has a … wherever some is left out, even under a notice" (
+  picks: Picks,
+  slips: Slips,
+  room: Room,
+  notice_rows: NoticeRows,
+) {
+  word = Word.parse(picks.map(pick => "{built_in.words[pick % built_in.words.size]}").join(""))
+  typed = mangled(word, slips)
+  var learner = after_answer(word, typed)
+  learner.app.notice = List.filled(notice_rows, " ").join("\n")
+  for size in [(40, 12), (room.columns, room.rows)] {
+    card = learner.card_at(size)
+    expect is_excerpt(card.signs, "{word}") and is_excerpt(card.reading, word.usual_spelling())
+    expect word.signs.any(sign => card.signs.contains("{sign}"))
+    expect_answer_to_outlast_tips(card, typed)
+
+    // Her answer never takes room from the phrase.
+    if after_answer(word, "?").card_at(size).signs == "{word}" and notice_rows == 0 {
+      expect card.signs == "{word}"
+    }
+  }
+}
+
+test "a screen that's too low for the table says that some is left out" {
+  var learner = after_answer(Word.parse(phrase), "ni{rest_of_phrase}")
+  learner.session.resize((60, each(4..9)))
+  expect learner.press().contains("…")
 }
