@@ -20,6 +20,7 @@ None.
     comes next. The mix-up still counts only against the sign that I was shown.
 11. A drill never erases saved progress that it hasn't seen.
 12. A sign counts as introduced only after I've had half a second to see its lesson.
+13. A correction never leaves out part of the word without showing that it has.
 
 ## Other rules
 - There are 75 signs. が, ぱ and each of the small ゃ, ゅ, ょ and っ are introduced on their own.
@@ -88,8 +89,11 @@ None.
 - A word's meaning isn't shown while she's answering it, so a list's only word is praised with just
   a tick.
 - A long meaning is cut short. So are tips, examples and remarks if there's no room for them. From 40
-  columns by 12 rows up, a new sign's spellings and a built-in word's right answer aren't, unless a
-  notice takes their room.
+  columns by 12 rows up, a new sign's spellings aren't, and nor are a built-in word's signs and reading
+  in a correction, whatever she typed, unless a notice takes their room.
+- In a correction that doesn't fit, the remarks and the meaning give way first, then her answer where
+  it's wider than the word, and last the word. A phrase that's still too long keeps the rows with
+  mistakes, and then those nearest the first. "…" marks each place where something is left out.
 - `--words` replaces the built-in list for that run. Progress belongs to the signs, so every list
   shares it.
 - A line of a list is skipped, with a notice, if its word has anything but the 75 signs (such as

@@ -1,112 +1,37 @@
 // The card after a wrong answer, which lines up the signs with the letters that she typed for them.
-import unicode
 import extra/term_ui as ui
 import extra/tui { Run }
 import ./kana { Kana }
 import ./lesson { explanation }
+import ./lineup
 import ./lookalikes
 import ./marking { Mark, Piece, dont_know }
 import ./progress { Progress }
-import ./styles { bad, good, muted, warning }
+import ./styles { muted, warning }
 import ./word { Word }
 
-// One sound, or letters that were left over between two.
-data Column {
-  signs: List<Run> = [],
-  typed: List<Run> = [],
-  spelling: List<Run> = [],
-  has_mistake: Bool = false,
-}
+// With fewer rows than this beside the table, the card can't spare any for blank lines.
+const min_spare_for_gaps = 15
 
-const column_gap = 2
+// The table has the first claim on the room, and the meaning and the remarks get what it leaves.
+pub fn show(word: Word, pieces: [Piece], progress: Progress, width: Size, height: Size) {
+  fitted = lineup.fit(word, pieces, width, height)
+  has_gaps = height - fitted.lines.size >= min_spare_for_gaps
+  ui.column(gap: if has_gaps { 1 } else { 0 }, () => {
+    if has_gaps { ui.label("") }
+    ui.column(
+      height: :fixed(fitted.lines.size),
+      () => for line in fitted.lines { ui.styled_text(line, wraps: false, align: :center) },
+    )
 
-const heading = Column {
-  typed: [Run { text: "you typed", style: muted }],
-  spelling: [Run { text: "it reads", style: muted }],
-}
-
-pub fn show(word: Word, pieces: [Piece], progress: Progress, screen_width: Int) {
-  // If the word takes several rows, those that were all right are left out, to save room.
-  for row in wrap(columns(word, pieces), screen_width) {
-    if row.any(column => column.has_mistake) { show_row(row) }
-  }
-
-  ui.label(word.meaning, style: muted, align: :center)
-  ui.column(
-    () => for run in remarks(word, pieces, progress) {
-      ui.text(run.text, style: run.style, align: :center)
-    }
-  )
-}
-
-fn width_of(runs: [Run]) -> Int { runs.sum(run => unicode.display_width(run.text)) }
-
-fn Column.lines(self) -> List<List<Run>> { [@signs, @typed, @spelling] }
-
-fn Column.width(self) -> Int {
-  max(width_of(@signs), max(width_of(@typed), width_of(@spelling))) + column_gap
-}
-
-// Each row begins with the heading.
-fn wrap(all: [Column], screen_width: Int) -> List<List<Column>> {
-  var rows = List<List<Column>>(), row: List<Column> = [heading]
-  for column in all {
-    if row.size > 1 and row.sum(placed => placed.width()) + column.width() > screen_width {
-      rows.push(replace(edit row, [heading]))
-    }
-
-    row.push(column)
-  }
-
-  rows + [row]
-}
-
-// Its height is fixed, so that a short screen cuts the remarks and not the right answer.
-fn show_row(row: [Column]) {
-  ui.column(
-    height: :fixed(3),
-    () => for line in 0..3 {
-      runs = row.flat_map(column => {
-        cell = column.lines()[line]
-        cell + [Run { text: " ".repeat(column.width() - width_of(cell)) }]
-      })
-
-      ui.styled_text(runs, wraps: false, align: :center)
-    },
-  )
-}
-
-fn columns(word: Word, pieces: [Piece]) -> List<Column> {
-  var found = List<Column>(), next = 0
-  for sound in word.sounds() {
-    var leftovers = Column {}
-    while pieces[next].mark is none {
-      leftovers.add(pieces[next])
-      next += 1
-    }
-
-    if not leftovers.typed.is_empty() { found.push(leftovers) }
-    var column = Column { spelling: [Run { text: sound.spellings[0] }] }
-    while column.signs.size < sound.signs.size {
-      column.add(pieces[next])
-      next += 1
-    }
-
-    found.push(column)
-  }
-
-  var leftovers = Column {}
-  for piece in pieces[next..] { leftovers.add(piece) }
-  if not leftovers.typed.is_empty() { found.push(leftovers) }
-  found
-}
-
-fn Column.add(edit self, piece: Piece) {
-  if piece.mark?.reading != :right { @has_mistake = true }
-  mark = piece.mark else return @typed.push(Run { text: piece.letters, style: warning })
-  style = if mark.reading is :right { good } else { bad }
-  @signs.push(Run { text: "{mark.sign}", style })
-  @typed.push(Run { text: if piece.letters.is_empty() { "·" } else { piece.letters }, style })
+    if not fitted.is_whole or fitted.lines.size == height { return }
+    ui.label(word.meaning, style: muted, align: :center)
+    ui.column(
+      () => for run in remarks(word, pieces, progress) {
+        ui.text(run.text, style: run.style, align: :center)
+      }
+    )
+  })
 }
 
 fn remarks(word: Word, pieces: [Piece], progress: Progress) -> List<Run> {

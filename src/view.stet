@@ -92,7 +92,7 @@ fn body(app: App, today: Day) {
     ui.column(gap: gap, () => if app.is_chart_open {
       chart.show(app.drill.progress, today)
     } else {
-      stage(app, width)
+      stage(app, width, height)
     })
 
     ui.spacer()
@@ -107,8 +107,10 @@ fn footer(app: App) {
   ui.key_help()
 }
 
-fn stage(app: App, width: Int) {
+fn stage(app: App, width: Size, height: Size) {
   match app.just_read {
+    // A correction may need every row.
+    none if app.drill.stage is :correcting(_, _) => {}
     none => ui.label("")
     // A list's only word is asked again at once, so this mustn't give it away.
     some(word) if app.drill.stage == :reading(word) => ui.label("✓", style: good, align: :center)
@@ -118,7 +120,7 @@ fn stage(app: App, width: Int) {
   match app.drill.stage {
     :meeting(offer) => lesson.show(offer, app.drill.progress, width)
     :reading(word) => question(word, app.typed, app.drill.left_to_review)
-    :correcting(word, pieces) => correction.show(word, pieces, app.drill.progress, width)
+    :correcting(word, pieces) => correction.show(word, pieces, app.drill.progress, width, height)
     :reviewed(done) => summary.show(done)
   }
 }

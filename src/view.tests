@@ -106,8 +106,8 @@ test "a correction lines up each sound with what was typed for it" {
 
 test "a word that's wider than the screen still shows its mistake" {
   screen = corrected("ねこ".repeat(100), "neko".repeat(99) + "reko")
-  expect screen.count("you typed") == 1 and screen.contains("re  ko\nit reads")
-  expect not screen.contains("…")
+  expect screen.count("you typed") == 7 and screen.contains("re  ko\nit reads")
+  expect screen.starts_with("…") and screen.count("…") == 3
 }
 
 test "a dictionary's long meanings don't push out the new sign, or the right answer" {
