@@ -122,6 +122,19 @@ test "small and large signs are mistaken both ways" {
   expect divided("いつか", "ikka") == "いi つk>っ かka"
 }
 
+test "a small sign that's sounded apart is misread, even if the large one is misread too" {
+  expect divided("じゅう", "shiyuu") == "じshi>し ゅyu>ゆ うu"
+  expect divided("きゅう", "giyuu") == "きgi>ぎ ゅyu>ゆ うu"
+  expect divided("びょういん", "hiyouin") == "びhi>ひ ょyo>よ うu いi んn"
+}
+
+test "it keeps its credit if she joins it, or reads nothing before it that it could join" {
+  expect divided("じゅう", "shuu") == "じsh>し ゅu うu"
+  expect divided("じゅう", "?yuu") == "じ?- ゅyu うu"
+  expect divided("きょう", "sayou") == "きsa>さ ょyo うu"
+  expect divided("しゃしん", "hsashin") == "しhs! ゃa しshi んn"
+}
+
 test "a y after sh or ch is an extra letter, and not a large sign" {
   expect divided("しゃしん", "shyashin") == "しsh +y ゃa しshi んn"
   expect divided("ちょう", "chyou") == "ちch +y ょo うu"

@@ -97,6 +97,21 @@ test "a missed word comes back after the others, and never twice running" (seed:
   expect learner.due_on("03-11") == "ね" and learner.due_on("03-14") == "いうこぬみ"
 }
 
+test "a small sign that's misread along with its large one stays due too" {
+  var learner = Learner(words_of("じゅう"), Progress.new(), day("03-01"), 1)
+  for _ in 0..3 { _ = learner.leave_lesson() }
+  for date in ["03-02", "03-04"] {
+    learner.restart(date, "じゅう")
+    _ = learner.review()
+  }
+
+  learner.restart("03-08", "じゅう")
+  correction = learner.press("shiyuu\r")
+  expect correction.contains("You read じ as し.") and correction.contains("You read ゅ as ゆ.")
+  slots = learner.app.drill.progress.schedule.slots
+  expect slots[:ji].gap == 0 and slots[:small_yu].gap == 0 and slots[:u].gap == 8
+}
+
 test "a restart just after a miss changes no day" {
   var learner = after_reviews(["03-02"])
   learner.restart("03-10")
