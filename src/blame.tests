@@ -90,6 +90,26 @@ fn misread_pairs(word: Word) -> List<Slip> {
   slips
 }
 
+// She takes the large sign of a combined sound for any that can be joined, and the small one for a
+// large や, ゆ or よ.
+fn sounded_apart(word: Word) -> List<Slip> {
+  joinable = Kana.all.filter(sign => sounds_of("{sign}ゃ") is not none)
+  var slips = List<Slip>()
+  for at, sign in word.signs {
+    if not sign.is_glide() { continue }
+    for pair in joinable.flat_map(lead => [Kana.ya, Kana.yu, Kana.yo].map(large => (lead, large))) {
+      var seen = copy word.signs
+      (seen[at - 1], seen[at]) = pair
+      only_small = answers(word.signs[..at] + seen[at..])
+      for typed in answers(seen) {
+        slips.push(Slip { typed, touched: if only_small.has(typed) { [at] } else { [at - 1, at] } })
+      }
+    }
+  }
+
+  slips
+}
+
 fn unseen_signs(word: Word) -> List<Slip> {
   positions(0, word.signs.size).flat_map(at => {
     answers(word.signs[..at] + word.signs[at + 1..]).map(typed => Slip { typed, touched: [at] })
@@ -313,6 +333,11 @@ test "two misread signs leave the others alone" {
   // Each of these is also one misread sign and one whose letters are left out, which is likelier.
   expect found
     == ["honyowomu", "howonyomu", "numyau", "numyou", "numyuu", "nunyau", "nunyou", "nunyuu"]
+}
+
+test "a combined sound that's read as two counts against its small sign, and a misread large one" {
+  set_time_limit(5m)
+  expect misjudged(:exactly, sounded_apart, _ => []) == []
 }
 
 test "stopping early counts against the signs that are left, and no others" {

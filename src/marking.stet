@@ -105,6 +105,17 @@ spec fn is_typed_backward(word: Word, typed: [Text], at: Int) -> Bool {
   }
 }
 
+// The sign is a glide, and she typed ya, yu or yo for it after the whole sound of any sign that
+// takes one.
+spec fn is_sounded_apart(word: Word, typed: [Text], at: Int) -> Bool {
+  word.signs.get(at) is some(sign)
+    and sign.is_glide()
+    and typed.get(at) is some(letters)
+    and (letters == "ya" or letters == "yu" or letters == "yo")
+    and typed.get(at - 1) is some(before)
+    and any lead: Kana { lead.takes_glide() and lead.spellings.has(before) }
+}
+
 spec fn is_read_rightly(word: Word, typed: [Text], at: Int) -> Bool {
   if not 0 <= at < min(typed.size, word.signs.size) { return false }
   after = typed_after(typed, at)
@@ -139,6 +150,11 @@ pub fn divide(word: Word, answer: Answer) -> List<Piece> {
   // a sign credit for letters that aren't its own.
   claim every at, mark in marks_in(result) {
     typed_in(result).get(at) is some(letters) and is_fair(mark, letters)
+  }
+
+  // A small sign earns nothing if she sounded it apart from a sign that it could have joined.
+  claim every at, mark in marks_in(result) {
+    if is_sounded_apart(word, typed_in(result), at) { mark.reading is not :right }
   }
 
   cuts = likeliest_cuts(word, answer)
