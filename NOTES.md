@@ -1,7 +1,8 @@
 # Notes
 
 ## Open questions
-None.
+- "benniyou" for べんきょう is き read as に, which counts against ょ too, or else nn for ん and き read as
+  い, which doesn't. The drill takes the second, as it does with "ginniu" for ぎんこう. Is that wanted?
 
 ## Rules that must always hold
 1. I'm never asked to read a word with a sign that I haven't been shown.
@@ -70,6 +71,9 @@ None.
   sign of that sound. If they're the only fault, each sign still adds to its run.
 - One `?` for a whole combined or doubled sound, as in "?u" for じゅう, counts against each of its signs.
 - Joining a large や, ゆ or よ to the sign before it, as in "byo" for びよ, counts against the large sign.
+- The whole sound of any sign that can be joined, and then ya, yu or yo, counts against a small ゃ, ゅ
+  or ょ, so "shiyuu" for じゅう misreads both じ and ゅ. After a sign that can't be joined, as in "sayou"
+  for きょう, the small sign keeps its credit.
 - A sign isn't blamed for suiting a neighbor that's misread, as っ does in "kisso" for きって, and ん
   in "mimma" for みんな.
 - An answer that's right but for two swapped neighboring letters of one sign counts against no other

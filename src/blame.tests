@@ -337,7 +337,14 @@ test "two misread signs leave the others alone" {
 
 test "a combined sound that's read as two counts against its small sign, and a misread large one" {
   set_time_limit(5m)
-  expect misjudged(:exactly, sounded_apart, _ => []) == []
+  found = misjudged(:exactly, sounded_apart, _ => [])
+
+  // Each of these is also nn for ん, and then the large sign alone read as い, which can't be
+  // joined.
+  expect found == [
+    "benniyou", "denniya", "jinniya", "jitenniya", "kinniyo", "ninniya", "ninniyou", "renniyuu",
+    "sanniyaku", "sunniyau", "sunniyou", "sunniyuu", "tanniyoubi", "zinniya", "zitenniya",
+  ]
 }
 
 test "stopping early counts against the signs that are left, and no others" {

@@ -120,7 +120,7 @@ spec fn is_read_rightly(word: Word, typed: [Text], at: Int) -> Bool {
   if not 0 <= at < min(typed.size, word.signs.size) { return false }
   after = typed_after(typed, at)
   before = if is_typed_backward(word, typed, at - 1) { "" } else { typed.get(at - 1) else "" }
-  is_spelled_rightly(word, at, before, typed[at], after)
+  is_spelled_rightly(word, at, before, typed[at], after) and not is_sounded_apart(word, typed, at)
 }
 
 spec fn is_fair(mark: Mark, letters: Str) -> Bool {
@@ -195,11 +195,34 @@ fn mark_signs(word: Word, typed: [Text]) -> List<Mark> {
   for at, sign in word.signs {
     before = typed_before(word, typed, at)
     after = typed_after(typed, at)
-    (reading, _) = Place { word, at, before, after }.judge(typed[at])
+    var (reading, _) = Place { word, at, before, after }.judge(typed[at])
+    if reading is :right and read_as_large(word, typed, at) is some(large) {
+      reading = :mistaken_for(large)
+    }
+
     marks.push(Mark { sign, reading })
   }
 
   marks
+}
+
+// The large sign that she took a glide for, as in "shiyu" for じゅ. The search can't use this,
+// since it doesn't know whose letters come before: in "chiyuu" for ちきゅう, she has only left out
+// き.
+fn read_as_large(word: Word, typed: [Text], at: Size) -> Kana? {
+  claim (result is not none) == is_sounded_apart(word, typed, at)
+
+  if not word.signs[at].is_glide() { return none }
+  if not Kana.all.any(lead => lead.takes_glide() and lead.spellings.has(typed[at - 1])) {
+    return none
+  }
+
+  match typed[at] {
+    "ya" => :ya
+    "yu" => :yu
+    "yo" => :yo
+    else => none
+  }
 }
 
 // Swapped letters are no guide to the next sign: "ih" for ひ doesn't end in a stem that よ could
