@@ -3,6 +3,10 @@
 ## Open questions
 - "benniyou" for べんきょう is き read as に, which counts against ょ too, or else nn for ん and き read as
   い, which doesn't. The drill takes the second, as it does with "ginniu" for ぎんこう. Is that wanted?
+- May the drill look outside the progress folder? It can't now, so it misjudges two rare links. One that
+  leads out to a file with the same name as one inside is refused, but can still bring the "Limits"
+  line first. One that comes back by a second link outside is refused, unless it ends in the name of a
+  file inside. `may read anything` in package.stet would let it judge both.
 
 ## Rules that must always hold
 1. I'm never asked to read a word with a sign that I haven't been shown.
@@ -110,7 +114,9 @@
   one `"`. Any other meaning keeps its quotes, even after a comma and a space.
 - 、 counts as a comma between a word and its meaning, and nowhere else.
 - A damaged progress file is left alone, and the program won't start until it's mended or removed.
-- A second drill on a progress folder is refused, unless the folder was replaced after the first began.
+- A progress file that's a link out of its folder is refused with one line and exit status 1, and during
+  a run it fails the save. A linked folder, and a link to a file inside the folder, are followed.
+ a progress folder is refused, unless the folder was replaced after the first began.
 - A save fails, with "it was changed outside this drill, so quit and start again", if the file holds
   anything but what this drill last read or wrote. A missing file is written afresh, but a missing
   folder isn't. Quitting with nothing left to save doesn't look at the file.

@@ -119,6 +119,7 @@ fn run(options: Options) -> ui.Ending {
   var (file, progress) = storage.load(folder) catch e {
     fail Failure {
       message: match e {
+        storage.LinksOut(reason) => "{reason}"
         json.Error(reason) => "{storage.file_in(folder).display()} is damaged: {reason}"
         io.Error(reason) => "can't read your progress: {reason}"
       },

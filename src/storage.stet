@@ -3,13 +3,21 @@ import file_changes { Snapshot }
 import io
 import json
 import settings
+import ./links
 import ./progress { Progress }
 
 pub data InUse {}
 pub data Changed {}
+pub data LinksOut {}
 
 pub Changed is Shown {
   fn text(self) -> LogLine { "it was changed outside this drill, so quit and start again" }
+}
+
+pub LinksOut is Shown {
+  fn text(self) -> LogLine {
+    "your progress file is a link out of its folder, so name the real folder with --data"
+  }
 }
 
 pub fn default_folder() -> Path fails settings.Invalid {
@@ -50,6 +58,7 @@ pub fn load(folder: Path) -> (ProgressFile, Progress) {
 
   claim if succeeds { json.decode_saved<Progress> never failed }
 
+  if links.leads_out(file_in(folder), folder) { fail LinksOut {} }
   saved = io.read(file_in(folder)) catch io.Error { reason: :missing, .. } {
     return (ProgressFile { folder, seen: none }, Progress.new())
   }
@@ -77,6 +86,7 @@ pub fn ProgressFile.save(edit self, progress: Progress) {
   }
 
   path = file_in(@folder)
+  if links.leads_out(path, @folder) { fail LinksOut {} }
   found = file_changes.snapshot(path)
   if found.bytes is not none {
     if found.bytes != @seen and found.bytes != @unconfirmed { fail Changed {} }

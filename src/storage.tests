@@ -1,4 +1,5 @@
 // These tests run whole processes on a simulated machine.
+import file_details
 import extra/tui
 import server/scenarios {
   HostProcess, becomes_true, main_host, power_loss, read_file, remove_file, run_command,
@@ -244,6 +245,23 @@ test "the time that a slow save keeps a lesson off the screen doesn't count as s
     drill.type_text("\r")
     wait(10s)
     expect screen(drill).contains("い is i.")
+  })
+}
+
+test "a link that's made during a run is saved through, unless it leads out of the folder"
+    with scenarios {
+  scenarios.run(main.main, autostart: false, () => {
+    drill = start_on_one_word()
+    io.rename("mine/progress.json", "mine/real.json")
+    file_details.make_symlink("real.json", "mine/progress.json")
+    press(drill, "neko\r", "✓")
+    latest = read_file("mine/real.json") else ""
+    expect latest.contains(`"ね":["right"]`)
+
+    io.rename("mine/real.json", "out.json")
+    file_details.make_symlink("../out.json", "mine/real.json")
+    press(drill, "neko\r", "isn't saved: your progress file is a link out of its folder")
+    expect read_file("out.json") == latest
   })
 }
 
