@@ -35,7 +35,8 @@
   suspended the drill, and then goes on. An earlier Enter isn't kept, and doesn't clear a notice.
 - A sign is learned after four right readings in a row. Outside a review, the next sign comes when
   the newest one is learned and each of the others was right when last read, or while fewer than five
-  words can be read. A sign that's in no readable word holds nothing up.
+  words can be read. A sign that's in no readable word is left out of this. So if the newest is in
+  none, the latest sign that is in one has to be learned in its place.
 - Most ordinary words are chosen for a sign that needs work. The same word comes twice running only
   if it's the only one, or if past midnight it's the only word of a lone due sign that doesn't have
   gap 0.
@@ -70,6 +71,8 @@
   right elsewhere in that word.
 - Taking one sign for another counts against the one that was shown. If they look alike, both get
   more practice.
+- A wrong ji or zu is taken as whichever of its two signs looks like the one shown, even if she hasn't
+  met it, and otherwise as じ or ず.
 - Extra letters make an answer wrong. One between two sounds counts against no sign, unless it turns
   a neighbor into another sound, as "shito" does in ひと. One inside a sound may count against one
   sign of that sound. If they're the only fault, each sign still adds to its run.
