@@ -98,7 +98,8 @@ fn mangled(word: Word, slips: Slips) -> Text {
     typed = "{typed[..at]}{letters}{typed[min(at + slip.erased, typed.size)..]}"
   }
 
-  if answer.is_right(word.sounds(), typed) { "{typed}q" } else { typed }
+  // Neither an empty answer nor a right one brings a correction.
+  if typed.is_empty() or answer.is_right(word.sounds(), typed) { "{typed}q" } else { typed }
 }
 
 // Her answer is cut short only where that's marked, and only once the tips have given way.
