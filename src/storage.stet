@@ -87,6 +87,9 @@ pub fn ProgressFile.save(edit self, progress: Progress) {
 
   path = file_in(@folder)
   if links.leads_out(path, @folder) { fail LinksOut {} }
+
+  // Reading a pipe would never end.
+  if io.stat(path) is some(stat) and stat.kind != :file { fail Changed {} }
   found = file_changes.snapshot(path)
   if found.bytes is not none {
     if found.bytes != @seen and found.bytes != @unconfirmed { fail Changed {} }

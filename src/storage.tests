@@ -194,6 +194,17 @@ test "a file that's put in place during a run is left alone" with scenarios {
   })
 }
 
+test "so is a pipe or a folder, and the drill goes on" with scenarios {
+  scenarios.run(main.main, autostart: false, () => {
+    drill = start_on_one_word()
+    path: Path = "mine/progress.json"
+    io.remove(path)
+    if each(false, true) { io.make_folders(path) } else { file_details.make_pipe(path, 0o600) }
+    press(drill, "neko\r", "✓")
+    expect says_it_was_changed(drill)
+  })
+}
+
 test "an exact copy of the file, or none, is saved over with no notice" with scenarios {
   scenarios.run(main.main, autostart: false, () => {
     drill = start_on_one_word()
