@@ -1,5 +1,6 @@
 // How a correction fits the screen. These tests use the keys, and read its table back.
 import ./answer
+import ./fixtures { Room, first_day, having_met }
 import ./learner { Learner }
 import ./word_list { built_in }
 
@@ -25,9 +26,7 @@ fn read_card(screen: Str) -> Card {
 }
 
 fn after_answer(word: Word, typed: Str) -> Learner {
-  var progress = Progress.new()
-  for sign in word.signs { progress.introduce(sign, 0) }
-  var learner = Learner([word], progress, 0, 1)
+  var learner = Learner([word], having_met("{word}"), first_day, 1)
   learner.app.typed = typed
   _ = learner.press("\r")
   learner
@@ -107,8 +106,6 @@ fn expect_answer_to_outlast_tips(card: Card, typed: Str) {
   expect is_excerpt(card.typed.replace("·", ""), typed)
   if card.typed.contains("…") { expect card.below == "" }
 }
-
-data Room { columns: Int where 40 <= it <= 100, rows: Int where 12 <= it <= 30 }
 
 test "whatever she types, a built-in word and its reading are whole" (
   pick: u16,

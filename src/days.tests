@@ -2,10 +2,10 @@
 // after a mix-up. The model uses none of their code.
 import json
 import ./drill { Drill }
+import ./fixtures { words_of }
 import ./kana { Kana }
 import ./progress { Progress }
 import ./word { Word }
-import ./word_list
 
 const lists: [Str] = ["ねこ いぬ うみ こいぬ みみ こ", "ねこ そら ここ", "うみ"]
 const gaps = [0, 1, 2, 4, 8, 16, 32, 32]
@@ -133,7 +133,7 @@ fn Model.check(edit self, drill: Drill) {
 }
 
 fn start(edit model: Model, list: Int, progress: Progress, seed: Int) -> Drill {
-  words = word_list.parse(lists[list % lists.size].replace(" ", "\n")).words
+  words = words_of(lists[list % lists.size])
   model = Model { ..model, words, last: none, mixed_up: [], answered: Set(), had_gap_0: Set() }
   saved = json.decode_saved<Progress>(json.encode(progress))
   drill = Drill.new(words, saved, model.today, seed)

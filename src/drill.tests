@@ -1,22 +1,19 @@
+import ./fixtures { first_day, words_of }
 import ./word_list { built_in }
 
-const today = 0
-
-fn drill_of(list: Str) -> Drill {
-  Drill.new(word_list.parse(list.replace(" ", "\n")).words, Progress.new(), today, 1)
-}
+fn drill_of(list: Str) -> Drill { Drill.new(words_of(list), Progress.new(), first_day, 1) }
 
 // Plays until every word can be read, misreading this share of the sounds. Returns how many answers
 // that took. It keeps its own list of the signs that it has been shown.
 fn answers_to_finish(words: Words, percent_wrong: Int, seed: Int) -> Int {
-  var drill = Drill.new(words, Progress.new(), today, seed), rng = random.new(seed + 1)
+  var drill = Drill.new(words, Progress.new(), first_day, seed), rng = random.new(seed + 1)
   var shown = Set<Kana>(), answers = 0
   while drill.readable_count < words.size and answers < 5000 {
     match copy drill.stage {
       :meeting(lesson) => {
         expect shown.add(lesson.sign)
         before = drill.readable_count
-        drill.move_on(today)
+        drill.move_on(first_day)
         expect drill.readable_count == before + lesson.unlocked
       }
       :reading(word) => {
@@ -25,10 +22,10 @@ fn answers_to_finish(words: Words, percent_wrong: Int, seed: Int) -> Int {
           if rng.below(100) < percent_wrong { "?" } else { sound.spellings[0] }
         })
 
-        expect drill.submit(spellings.join(""), today) == not spellings.has("?")
+        expect drill.submit(spellings.join(""), first_day) == not spellings.has("?")
         answers += 1
       }
-      :correcting(_, _) => drill.move_on(today)
+      :correcting(_, _) => drill.move_on(first_day)
       :reviewed(_) => panic("nothing is due on the first day")
     }
   }
@@ -51,19 +48,19 @@ test "any list can be finished" (picks: List<u16>, first: u16, seed: u8) {
 }
 
 test "someone who gets everything wrong is given no more signs" {
-  var drill = Drill.new(built_in.words, Progress.new(), today, 1)
-  while drill.stage is :meeting(_) { drill.move_on(today) }
+  var drill = Drill.new(built_in.words, Progress.new(), first_day, 1)
+  while drill.stage is :meeting(_) { drill.move_on(first_day) }
   for _ in 0..50 {
-    expect not drill.submit("?", today)
-    drill.move_on(today)
+    expect not drill.submit("?", first_day)
+    drill.move_on(first_day)
     expect drill.stage is :reading(_)
   }
 }
 
 test "a mistake is recorded against the sign that was misread, and no other" {
   var drill = drill_of("ねこ")
-  while drill.stage is :meeting(_) { drill.move_on(today) }
-  expect not drill.submit("reko", today)
+  while drill.stage is :meeting(_) { drill.move_on(first_day) }
+  expect not drill.submit("reko", first_day)
   expect drill.progress.readings[:ne] == [:mistaken_for(:re)]
   expect drill.progress.readings[:ko] == [:right]
   expect drill.progress.readings.size == 2
@@ -71,26 +68,26 @@ test "a mistake is recorded against the sign that was misread, and no other" {
 
 test "swapped letters are wrong, but the word's other signs add to their runs" {
   var drill = drill_of("ひよこ")
-  while drill.stage is :meeting(_) { drill.move_on(today) }
-  expect drill.submit("hiyoko", today) and not drill.submit("ihyoko", today)
+  while drill.stage is :meeting(_) { drill.move_on(first_day) }
+  expect drill.submit("hiyoko", first_day) and not drill.submit("ihyoko", first_day)
   expect [Kana.hi, Kana.yo, Kana.ko].map(sign => drill.progress.streak(sign)) == [0, 2, 2]
 }
 
 test "a sign that's misread is set back, even if it's read right later in the word" {
   var drill = drill_of("ももももも")
-  drill.move_on(today)
-  expect drill.submit("momomomomo", today) and drill.progress.has_learned(:mo)
-  expect not drill.submit("mamomomomo", today)
+  drill.move_on(first_day)
+  expect drill.submit("momomomomo", first_day) and drill.progress.has_learned(:mo)
+  expect not drill.submit("mamomomomo", first_day)
   expect drill.progress.streak(:mo) == 0 and drill.progress.times_mistaken(:mo, :ma) == 1
 }
 
 test "skipping ahead offers the next sign, if there is one" {
   var drill = drill_of("あ ああ あああ ああああ あああああ い")
-  drill.move_on(today)
+  drill.move_on(first_day)
   expect drill.stage is :reading(_)
   drill.skip_ahead()
   expect drill.stage is :meeting(Lesson { sign: :i, unlocked: 1, .. })
-  drill.move_on(today)
+  drill.move_on(first_day)
   drill.skip_ahead()
   expect drill.stage is :reading(_)
 }

@@ -1,17 +1,16 @@
 // These tests use the keys and read the screen. Their dates are in 2027.
-import ./learner { Learner, day, words_of }
-import ./marking { Mark }
+import ./fixtures { add_readings, day, having_met, words_of }
+import ./learner { Learner }
 import ./progress { Progress }
 
 const usual_list = "ねこ これ いぬ うみ そら"
 const tries = 30
 
-// She has met these signs, and they're all due on 03-04.
-fn having_met(glyphs: Str) -> Progress {
-  var progress = Progress.new()
+// She read these signs right in her first review, so they're all due on 03-04.
+fn having_reviewed(glyphs: Str) -> Progress {
+  var progress = having_met(glyphs)
   for sign in Word.parse(glyphs.replace(" ", "")).signs {
-    progress.introduce(sign, day("03-01"))
-    progress.record([Mark { sign, reading: :right }], day("03-02"))
+    add_readings(edit progress, 1, sign, :right, day("03-02"))
   }
 
   progress
@@ -20,7 +19,7 @@ fn having_met(glyphs: Str) -> Progress {
 // Learners with different seeds, who all happen to be asked this word first. They have met every
 // sign of the list, unless `met` names fewer.
 fn asked_first(list: Str, glyphs: Str, date: Str = "03-02", met: Str? = none) -> List<Learner> {
-  progress = having_met(met else list)
+  progress = having_reviewed(met else list)
   var found = List<Learner>()
   for seed in 0..100 * tries {
     learner = Learner(words_of(list), progress, day(date), seed)
@@ -144,8 +143,8 @@ test "a mix-up in a review brings no such word" {
 }
 
 test "nor does one in a review's last word, either before the card or after it" {
-  var progress = having_met(usual_list), later = Set<Text>()
-  progress.record([Mark { sign: :ko, reading: :skipped }], day("03-02"))
+  var progress = having_reviewed(usual_list), later = Set<Text>()
+  add_readings(edit progress, 1, :ko, :skipped, day("03-02"))
   for seed in 0..2 * tries {
     var learner = Learner(words_of(usual_list), progress, day("03-03"), seed)
     if "{learner.asked()}" != "ねこ" { continue }

@@ -1,27 +1,20 @@
 // A learner for tests, who uses the keys and reads the screen. Her dates are in 2027.
-import time { Date }
 import extra/term_ui as ui
 import ./app { App }
 import ./drill { Drill }
+import ./fixtures { day }
 import ./kana { Kana }
 import ./progress { Progress }
 import ./schedule { Day }
 import ./view
 import ./word { Word }
-import ./word_list
 
 pub data Learner { app: App, session: ui.Session, today: Day }
-
-pub fn day(date: Str) -> Day {
-  (Date.parse("2027-{date}") else panic("not a date")).day_number()
-}
 
 pub fn Learner.new(words: List<Word>, progress: Progress, today: Day, seed: Int) -> Learner {
   app = App { drill: Drill.new(words, progress, today, seed) }
   Learner { app, session: ui.Session.new((80, 24)), today }
 }
-
-pub fn words_of(list: Str) -> List<Word> { word_list.parse(list.replace(" ", "\n")).words }
 
 // Returns the text on the screen after these keys.
 pub fn Learner.press(edit self, keys: Str = "") -> Text {

@@ -1,13 +1,12 @@
 // Enter leaves a lesson just when it has been on the screen for half a second. These tests use the
 // keys, and keep their own time by what the screen shows.
-import ./learner { Learner, day, words_of }
+import ./fixtures { day, having_met, words_of }
+import ./learner { Learner }
 
 // She begins with a review of あ, and never runs out of lessons.
 fn at_review() -> Learner {
-  var progress = Progress.new()
-  progress.introduce(:a, day("03-01"))
   list = "あ かきくけこさしすせそたちつてとなにぬねのはひふへほまみむめもやゆよ"
-  Learner(words_of(list), progress, day("03-02"), 1)
+  Learner(words_of(list), having_met("あ"), day("03-02"), 1)
 }
 
 fn Learner.signs_met(self) -> Int { @app.drill.progress.readings.size }

@@ -1,3 +1,4 @@
+import ./fixtures { words_of }
 import ./word { glyphs }
 import ./word_list { built_in }
 
@@ -11,9 +12,7 @@ fn full_order(words: [Word]) -> List<Kana> {
   order
 }
 
-fn order_for(list: Str) -> Text {
-  glyphs(full_order(word_list.parse(list.replace(" ", "\n")).words))
-}
+fn order_for(list: Str) -> Text { glyphs(full_order(words_of(list))) }
 
 fn readable_after(signs: [Kana]) -> Int {
   built_in.words.count(word => word.signs.all(sign => signs.has(sign)))

@@ -1,37 +1,27 @@
-const today = 0
-
-fn having_met(signs: [Kana]) -> Progress {
-  var progress = Progress.new()
-  for sign in signs { progress.introduce(sign, today) }
-  progress
-}
-
-fn Progress.repeat(edit self, times: Int, sign: Kana, reading: Reading) {
-  for _ in 0..times { @record([Mark { sign, reading }], today) }
-}
+import ./fixtures { add_readings, having_met }
 
 test "a word can be read once all of its signs have been introduced" {
-  expect not having_met([:ne]).can_read(Word.parse("ねこ"))
-  expect having_met([:ko, :ne]).can_read(Word.parse("ねこ"))
-  expect not having_met([:ka, :ki]).can_read(Word.parse("かぎ"))
-  expect not having_met([:shi, :ya]).can_read(Word.parse("しゃ"))
+  expect not having_met("ね").can_read(Word.parse("ねこ"))
+  expect having_met("こね").can_read(Word.parse("ねこ"))
+  expect not having_met("かき").can_read(Word.parse("かぎ"))
+  expect not having_met("しや").can_read(Word.parse("しゃ"))
 }
 
 test "four right readings in a row learn a sign, and any mistake starts it again" {
-  var progress = having_met([:ne])
-  progress.repeat(3, :ne, :right)
+  var progress = having_met("ね")
+  add_readings(edit progress, 3, :ne, :right)
   expect not progress.has_learned(:ne)
-  progress.repeat(1, :ne, :right)
+  add_readings(edit progress, 1, :ne, :right)
   expect progress.has_learned(:ne)
-  progress.repeat(1, :ne, each(:skipped, :garbled, :mistaken_for(:re)))
+  add_readings(edit progress, 1, :ne, each(:skipped, :garbled, :mistaken_for(:re)))
   expect progress.streak(:ne) == 0
 }
 
 test "only lookalikes are mix-ups, and the commonest comes first" {
-  var progress = having_met([:ne, :nu])
-  progress.repeat(1, :ne, :mistaken_for(:re))
-  progress.repeat(3, :ne, :mistaken_for(:ko))
-  progress.repeat(2, :nu, :mistaken_for(:me))
+  var progress = having_met("ねぬ")
+  add_readings(edit progress, 1, :ne, :mistaken_for(:re))
+  add_readings(edit progress, 3, :ne, :mistaken_for(:ko))
+  add_readings(edit progress, 2, :nu, :mistaken_for(:me))
   expect progress.mix_ups()
     == [MixUp { shown: :nu, read_as: :me, times: 2 }, MixUp { shown: :ne, read_as: :re, times: 1 }]
 }
@@ -42,10 +32,10 @@ test "progress reads back as it was saved, in the order that the signs came" (pr
 }
 
 test "a mix-up fades after twelve more readings" {
-  var progress = having_met([:nu])
-  progress.repeat(1, :nu, :mistaken_for(:me))
-  progress.repeat(11, :nu, :right)
+  var progress = having_met("ぬ")
+  add_readings(edit progress, 1, :nu, :mistaken_for(:me))
+  add_readings(edit progress, 11, :nu, :right)
   expect progress.mix_ups().size == 1
-  progress.repeat(1, :nu, :right)
+  add_readings(edit progress, 1, :nu, :right)
   expect progress.mix_ups().is_empty()
 }

@@ -1,7 +1,8 @@
 // These tests use the keys and read the screen. Their dates are in 2027.
 import json
 import time { Date }
-import ./learner { Learner, day, words_of }
+import ./fixtures { day, words_of }
+import ./learner { Learner }
 import ./word_list
 
 const usual_list = "ねこ いぬ うみ"

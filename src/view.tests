@@ -1,22 +1,15 @@
 // A Session runs the view with no terminal.
 import ./drill { Drill }
+import ./fixtures { Room, first_day, having_met }
 import ./kana { Kana }
-import ./progress { Progress }
 import ./reference
 import ./word_list
-
-const today = 0
 
 type Player { app: App, session: ui.Session }
 
 // She has met these signs already.
 fn Player.new(list: Str, met: Str = "", size: (Int, Int) = (80, 24)) -> Player {
-  var progress = Progress.new()
-  for glyph in met.chars {
-    progress.introduce(Kana.of(glyph) else panic("not a sign"), today)
-  }
-
-  drill = Drill.new(word_list.parse(list).words, progress, today, 1)
+  drill = Drill.new(word_list.parse(list).words, having_met(met), first_day, 1)
   Player { app: App { drill }, session: ui.Session.new(size) }
 }
 
@@ -34,7 +27,9 @@ fn Player.press(edit self, keys: Str) -> Text {
 }
 
 fn Player.screen(edit self) -> Text {
-  @session.render((edit provider) => with ui.View = edit provider { show(edit @app, today) }).text()
+  @session
+    .render((edit provider) => with ui.View = edit provider { show(edit @app, first_day) })
+    .text()
 }
 
 fn Player.signs_set_back(self) -> Text {
@@ -135,8 +130,6 @@ test "a long notice leaves room for the first lesson" {
 fn has_text(screen: Str, text: Str) -> Bool {
   screen.words().list().join("").contains(text.words().list().join(""))
 }
-
-data Room { columns: Int where 40 <= it <= 100, rows: Int where 12 <= it <= 30 }
 
 test "however crowded a lesson is, it shows its sign and all of its spellings" (
   room: Room,
