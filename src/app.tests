@@ -1,30 +1,29 @@
 // Rule 5: reading well brings every word of the list. These tests use only the keys, and take their
 // answers from the reference.
+import ./fixtures { first_day }
 import ./kana { Kana }
+import ./learner { Learner }
 import ./marking { Mark, Reading }
 import ./progress { Progress }
 import ./reference
 import ./word_list { built_in }
 
-const today = 0
-
 // Reads every word right, in each of its spellings by turns, until she has been asked them all.
 // Returns false if that takes more than `max_turns`.
 fn is_asked_every_word(words: List<Word>, progress: Progress, seed: Int, max_turns: Int) -> Bool {
-  var app = App { drill: Drill.new(words, progress, today, seed) }, asked = Set<Text>()
+  var learner = Learner(words, progress, first_day, seed), asked = Set<Text>()
   for turn in 0..max_turns {
-    :reading(word) = copy app.drill.stage else {
-      app.lesson_time.start(0s)
-      app.enter(today, 1s)
+    :reading(word) = copy learner.app.drill.stage else {
+      _ = learner.leave_lesson()
       continue
     }
 
     answers = reference.answers_for(reference.sounds_of("{word}") else panic("it's not a word"))
     answer = answers[turn % answers.size]
-    for key in answer.chars { app.type_char(key) }
-    expect app.typed == answer
-    app.enter(today, 1s)
-    expect app.just_read == word
+    _ = learner.press(answer)
+    expect learner.app.typed == answer
+    _ = learner.press("\r")
+    expect learner.app.just_read == word
 
     _ = asked.add("{word}")
     if asked.size == words.size { return true }
@@ -36,8 +35,8 @@ fn is_asked_every_word(words: List<Word>, progress: Progress, seed: Int, max_tur
 fn progress_after(marks: [Mark]) -> Progress {
   var progress = Progress.new()
   for mark in marks {
-    progress.introduce(mark.sign, today)
-    progress.record([mark], today)
+    progress.introduce(mark.sign, first_day)
+    progress.record([mark], first_day)
   }
 
   progress

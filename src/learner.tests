@@ -2,18 +2,26 @@
 import extra/term_ui as ui
 import ./app { App }
 import ./drill { Drill }
-import ./fixtures { day }
+import ./fixtures { day, first_day, having_met }
 import ./kana { Kana }
 import ./progress { Progress }
 import ./schedule { Day }
 import ./view
 import ./word { Word }
+import ./word_list
 
 pub data Learner { app: App, session: ui.Session, today: Day }
 
 pub fn Learner.new(words: List<Word>, progress: Progress, today: Day, seed: Int) -> Learner {
   app = App { drill: Drill.new(words, progress, today, seed) }
   Learner { app, session: ui.Session.new((80, 24)), today }
+}
+
+// `list` has a word on each line, as a file would, and she has met the signs in `met`.
+pub fn on_first_day(list: Str, met: Str = "", size: (Int, Int) = (80, 24)) -> Learner {
+  var learner = Learner(word_list.parse(list).words, having_met(met), first_day, 1)
+  learner.session.resize(size)
+  learner
 }
 
 // Returns the text on the screen after these keys.
@@ -58,4 +66,9 @@ pub fn Learner.count(edit self) -> Text? {
 pub fn Learner.due_on(self, date: Str) -> Text {
   slots = @app.drill.progress.schedule.slots
   word.glyphs(Kana.all.filter(sign => slots.get(sign)?.due == day(date)))
+}
+
+pub fn Learner.signs_set_back(self) -> Text {
+  progress = @app.drill.progress
+  word.glyphs(progress.readings.keys().filter(sign => progress.streak(sign) == 0))
 }

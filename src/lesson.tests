@@ -1,7 +1,7 @@
 // Enter leaves a lesson just when it has been on the screen for half a second. These tests use the
 // keys, and keep their own time by what the screen shows.
 import ./fixtures { day, having_met, words_of }
-import ./learner { Learner }
+import ./learner { Learner, on_first_day }
 
 // She begins with a review of あ, and never runs out of lessons.
 fn at_review() -> Learner {
@@ -42,12 +42,8 @@ test "whatever she presses and whenever, a sign takes half a second of its lesso
   }
 }
 
-fn at_first_lesson(list: Str) -> Learner {
-  Learner(words_of(list), Progress.new(), day("03-01"), 1)
-}
-
 test "two Enters together stop at the lesson that follows a right answer or a correction" {
-  var learner = at_first_lesson("{List.filled_by(5, more => "あ".repeat(4 + more)).join(" ")} い")
+  var learner = on_first_day(List.filled_by(5, more => "あ".repeat(4 + more)).join("\n") + "\nい")
   _ = learner.leave_lesson()
   _ = learner.press(learner.asked().usual_spelling() + each("", "q\r"))
   learner.look(1s)
@@ -63,7 +59,7 @@ test "so do two at a review's card, and + and Enter at a word" {
 }
 
 test "an early Enter changes nothing on the screen, but Tab and Esc work at once" {
-  var learner = at_first_lesson("ねこ")
+  var learner = on_first_day("ねこ")
   learner.app.notice = "A notice."
   lesson = learner.press()
   expect learner.press("\r") == lesson
@@ -74,7 +70,7 @@ test "an early Enter changes nothing on the screen, but Tab and Esc work at once
 
 // Neither a Session nor a simulated machine can suspend and resume, so this reads the clock.
 test "Ctrl-Z stops a lesson's clock" {
-  var learner = at_first_lesson("ねこ")
+  var learner = on_first_day("ねこ")
   learner.look(300ms)
   _ = learner.press("\x1a")
   expect learner.app.lesson_time.total(1m) == 300ms

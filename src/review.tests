@@ -2,7 +2,7 @@
 import json
 import time { Date }
 import ./fixtures { day, words_of }
-import ./learner { Learner }
+import ./learner { Learner, on_first_day }
 import ./word_list
 
 const usual_list = "ねこ いぬ うみ"
@@ -99,7 +99,7 @@ test "a missed word comes back after the others, and never twice running" (seed:
 }
 
 test "a small sign that's misread along with its large one stays due too" {
-  var learner = Learner(words_of("じゅう"), Progress.new(), day("03-01"), 1)
+  var learner = on_first_day("じゅう")
   for _ in 0..3 { _ = learner.leave_lesson() }
   for date in ["03-02", "03-04"] {
     learner.restart(date, "じゅう")

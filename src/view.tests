@@ -1,79 +1,48 @@
-// A Session runs the view with no terminal.
-import ./drill { Drill }
-import ./fixtures { Room, first_day, having_met }
+// These tests use the keys and read the screen.
+import ./fixtures { Room }
 import ./kana { Kana }
+import ./learner { on_first_day }
 import ./reference
 import ./word_list
 
-type Player { app: App, session: ui.Session }
-
-// She has met these signs already.
-fn Player.new(list: Str, met: Str = "", size: (Int, Int) = (80, 24)) -> Player {
-  drill = Drill.new(word_list.parse(list).words, having_met(met), first_day, 1)
-  Player { app: App { drill }, session: ui.Session.new(size) }
-}
-
-// Returns the text on the screen after these keys. At a lesson, she takes a second first.
-fn Player.press(edit self, keys: Str) -> Text {
-  if @app.drill.stage is :meeting(_) {
-    for _ in 0..2 {
-      _ = @screen()
-      @session.advance(500ms)
-    }
-  }
-
-  @session.send_keys(keys)
-  @screen()
-}
-
-fn Player.screen(edit self) -> Text {
-  @session
-    .render((edit provider) => with ui.View = edit provider { show(edit @app, first_day) })
-    .text()
-}
-
-fn Player.signs_set_back(self) -> Text {
-  progress = @app.drill.progress
-  word.glyphs(progress.readings.keys().filter(sign => progress.streak(sign) == 0))
-}
-
 test "signs are introduced until there's a word to read" {
-  var player = Player("ねこ cat")
-  first = player.press("")
+  var learner = on_first_day("ねこ cat")
+  first = learner.press()
   expect first.contains("こ is ko.") and first.contains("need another sign")
-  second = player.press("\r")
+  second = learner.leave_lesson()
   expect second.contains("ね is ne.") and second.contains("1 new word:")
-  third = player.press("\r")
+  third = learner.leave_lesson()
   expect third.contains("ね こ") and third.contains("2 signs, 1 of 1 word")
   expect not third.contains("cat")
 }
 
 test "a lesson lists every spelling, and warns of lookalikes that she has met" {
-  screen = Player("ち", met: "さ").press("")
+  screen = on_first_day("ち", met: "さ").press()
   expect screen.contains("ち is chi or ti.") and screen.contains("さ opens")
   expect not screen.contains("ら")
-  expect not Player("ぼ", met: "はほ").press("").contains("は")
-  expect Player("きゅ", met: "き").press("").contains("きゅ is kyu, and しゅ is shu or syu.")
+  expect not on_first_day("ぼ", met: "はほ").press().contains("は")
+  expect on_first_day("きゅ", met: "き").press().contains("きゅ is kyu, and しゅ is shu or syu.")
 }
 
 test "a right answer shows the word's meaning" {
-  var player = Player("すし sushi rolls\nす vinegar", met: "すし")
-  if not player.press("").contains("す し") { _ = player.press("su\r") }
-  expect player.press("susi\r").contains("✓ すし  sushi  sushi rolls")
+  var learner = on_first_day("すし sushi rolls\nす vinegar", met: "すし")
+  if not learner.press().contains("す し") { _ = learner.press("su\r") }
+  expect learner.press("susi\r").contains("✓ すし  sushi  sushi rolls")
 }
 
 test "a word that's asked again isn't given away by its praise" {
-  screen = Player("ねこ cat", met: "ねこ").press("neko\r")
+  screen = on_first_day("ねこ cat", met: "ねこ").press("neko\r")
   expect screen.contains("✓") and not screen.contains("neko") and not screen.contains("cat")
 }
 
 test "no keys bring a word's spelling or meaning while it's being asked" (keys: List<u8>) {
-  var player = Player(each("ねこ cat", "ねこ cat\nいぬ dog"))
+  var learner = on_first_day(each("ねこ cat", "ねこ cat\nいぬ dog"))
   for key in keys.first_items(25) {
-    right = if player.app.drill.stage is :reading(asked) { asked.usual_spelling() } else { "" }
+    right = if learner.app.drill.stage is :reading(asked) { asked.usual_spelling() } else { "" }
     choices: List<Text> = ["{right}\r", "{right}\r", "?\r", "+", "\t\t"]
-    screen = player.press(choices[key % choices.size])
-    if player.app.drill.stage is :reading(asked) {
+    learner.look(500ms)
+    screen = learner.press(choices[key % choices.size])
+    if learner.app.drill.stage is :reading(asked) {
       expect not screen.contains(asked.usual_spelling()) and not screen.contains(asked.meaning)
     }
   }
@@ -81,7 +50,7 @@ test "no keys bring a word's spelling or meaning while it's being asked" (keys: 
 
 // The lines of the correction for this answer, without their margins.
 fn corrected(glyphs: Str, typed: Str) -> Text {
-  lines = Player(glyphs, met: glyphs).press("{typed}\r").lines().map(line => "{line.trim()}")
+  lines = on_first_day(glyphs, met: glyphs).press("{typed}\r").lines().map(line => "{line.trim()}")
   lines[2..lines.size - 1].filter(line => not line.is_empty()).join("\n")
 }
 
@@ -107,22 +76,22 @@ test "a word that's wider than the screen still shows its mistake" {
 
 test "a dictionary's long meanings don't push out the new sign, or the right answer" {
   meaning = "(n) one sense of many; ".repeat(100)
-  card = Player("あ {meaning}\nあお blue", met: "お").press("")
+  card = on_first_day("あ {meaning}\nあお blue", met: "お").press()
   expect card.contains("│  あ  │") and card.contains("separate tick") and card.contains("あお blue")
 
-  screen = Player("ねこ {meaning}", met: "ねこ").press("reko\r")
+  screen = on_first_day("ねこ {meaning}", met: "ねこ").press("reko\r")
   expect screen.contains("it reads   ne  ko") and screen.contains("ね ends in a loop")
 }
 
 test "with a large font, a correction still shows the right answer" {
-  screen = Player("さかな fish", met: "さかな", size: (60, 15)).press("chigata\r")
+  screen = on_first_day("さかな fish", met: "さかな", size: (60, 15)).press("chigata\r")
   expect screen.contains("it reads   sa   ka  na")
 }
 
 test "a long notice leaves room for the first lesson" {
-  var player = Player("ねこ", size: (40, 12))
-  player.app.notice = word_list.parse("ア\nイ\nウ").describe_skipped()
-  screen = player.press("")
+  var learner = on_first_day("ねこ", size: (40, 12))
+  learner.app.notice = word_list.parse("ア\nイ\nウ").describe_skipped()
+  screen = learner.press()
   expect screen.contains("こ is ko.") and screen.contains("Skipped 3 lines.")
 }
 
@@ -140,7 +109,7 @@ test "however crowded a lesson is, it shows its sign and all of its spellings" (
     example = word_list.built_in.words.first_where(word => word.signs.has(sign))
       else panic("every sign has a word")
     met = word.glyphs(Kana.all.filter(other => other != sign))
-    screen = Player("{example} {meaning}", met, (room.columns, room.rows)).press("")
+    screen = on_first_day("{example} {meaning}", met, (room.columns, room.rows)).press()
     expect screen.contains("│  {sign}  │") and has_text(screen, lesson.explanation(sign))
   }
 }
@@ -152,11 +121,11 @@ test "however crowded the screen is, it shows the word, her answer and then the 
 ) {
   asked = word_list.built_in.words[pick % word_list.built_in.words.size]
   meaning = "a sense; ".repeat(senses)
-  var player = Player("{asked} {meaning}", "{asked}", (room.columns, room.rows))
+  var learner = on_first_day("{asked} {meaning}", "{asked}", (room.columns, room.rows))
   typed = "?".repeat(asked.signs.size)
-  expect has_text(player.press(typed), "{asked}{typed}_")
+  expect has_text(learner.press(typed), "{asked}{typed}_")
 
-  screen = player.press("\r")
+  screen = learner.press("\r")
   spelled = screen.lines().filter_map(line => line.trim().strip_prefix("it reads")).join("")
   expect has_text(spelled, asked.usual_spelling())
 }
@@ -174,16 +143,16 @@ test "one ? for a combined sound isn't told off for leaving a sign out" {
 const wa_remark = "は is usually ha, but at the end of this word it's said wa."
 
 test "a missed は at the end of a greeting is explained as wa" {
-  var player = Player("こんにちは", met: "こんにちは")
-  screen = player.press("konnichi?\r")
+  var learner = on_first_day("こんにちは", met: "こんにちは")
+  screen = learner.press("konnichi?\r")
   expect screen.contains(wa_remark) and not screen.contains("は is ha.")
-  expect player.signs_set_back() == "は"
+  expect learner.signs_set_back() == "は"
 }
 
 test "any other は, and its lesson, say that it's ha" {
   expect corrected("はな", "wana").contains("You read は as わ. は is ha.")
   expect corrected("はは", "hawa").contains("You read は as わ. は is ha.")
-  expect Player("こんにちは", met: "こんにち").press("").contains("は is ha.")
+  expect on_first_day("こんにちは", met: "こんにち").press().contains("は is ha.")
 }
 
 const stops = ascii_set(",.")
@@ -216,9 +185,9 @@ test "a long vowel that's typed as books print it is wrong, and is explained onc
     ("かう", "ka", "う", 0),
     ("うそ", "so", "う", 0),
   )
-  var player = Player(text, met: text)
-  expect player.press("{typed}\r").count(long_vowel_remark) == remarks
-  expect player.signs_set_back() == blamed
+  var learner = on_first_day(text, met: text)
+  expect learner.press("{typed}\r").count(long_vowel_remark) == remarks
+  expect learner.signs_set_back() == blamed
 }
 
 test "a vowel is long by the word's sounds, and not by the ones that she typed" {
@@ -241,54 +210,57 @@ test "after any sound, only the five book spellings bring the remark on long vow
 }
 
 test "a mix-up that's repeated is counted" {
-  var player = Player("いぬ", met: "いぬ")
-  expect player.press("ime\r").contains("They look alike: ぬ ends in a small loop")
-  expect player.press("\rime\r").contains("Mixed up 2 times lately: ぬ ends in a small loop")
-  expect not player.press("\riko\r").contains("loop")
+  var learner = on_first_day("いぬ", met: "いぬ")
+  expect learner.press("ime\r").contains("They look alike: ぬ ends in a small loop")
+  expect learner.press("\rime\r").contains("Mixed up 2 times lately: ぬ ends in a small loop")
+  expect not learner.press("\riko\r").contains("loop")
 }
 
 test "capitals, spaces and Backspace don't spoil an answer" {
   erase = each("\x7f", "\x08")
-  expect Player("ねこ", met: "ねこ").press("{erase}Ne kx{erase}o").contains(" neko_")
+  expect on_first_day("ねこ", met: "ねこ").press("{erase}Ne kx{erase}o").contains(" neko_")
 }
 
 test "typing kana brings a hint, until the next key" {
-  var player = Player("ねこ", met: "ねこ")
-  expect player.press("ね").contains("Latin letters") and player.app.typed == ""
-  expect not player.press("n").contains("Latin letters")
+  var learner = on_first_day("ねこ", met: "ねこ")
+  expect learner.press("ね").contains("Latin letters") and learner.app.typed == ""
+  expect not learner.press("n").contains("Latin letters")
 }
 
 test "Enter with nothing typed counts against nothing" {
-  var player = Player("ねこ", met: "ねこ")
-  expect player.press("\r\r").contains("ね こ")
-  expect player.app.drill.progress.readings[:ne].is_empty()
+  var learner = on_first_day("ねこ", met: "ねこ")
+  expect learner.press("\r\r").contains("ね こ")
+  expect learner.app.drill.progress.readings[:ne].is_empty()
 }
 
 test "+ brings the next sign, and drops what was typed" {
-  var player = Player("あ\nああ\nあああ\nああああ\nあああああ\nい", met: "あ")
-  expect player.press("a+").contains("い is i.") and player.app.typed == ""
+  var learner = on_first_day("あ\nああ\nあああ\nああああ\nあああああ\nい", met: "あ")
+  expect learner.press("a+").contains("い is i.") and learner.app.typed == ""
 }
 
 test "the chart takes no letters, and leaves the answer as it was" {
-  var player = Player("ねこ", met: "ねこ")
-  expect player.press("ne\txyz\r").contains("ね ne")
-  expect player.press("\t").contains(" ne_")
+  var learner = on_first_day("ねこ", met: "ねこ")
+  expect learner.press("ne\txyz\r").contains("ね ne")
+  expect learner.press("\t").contains(" ne_")
 }
 
 test "the chart has a place for every sign, and lists their other spellings" {
-  chart = Player("ねこ", met: word.glyphs(Kana.all)).press("\t")
+  chart = on_first_day("ねこ", met: word.glyphs(Kana.all)).press("\t")
   expect Kana.all.all(sign => chart.contains("{sign}"))
   expect chart.contains("さ sa  し shi す su") and chart.contains("し si, ち ti")
 }
 
 test "the chart hides the signs to come, and lists her mix-ups" {
-  chart = Player("いぬ", met: "いぬ").press("ime\r\rime\r\t")
+  chart = on_first_day("いぬ", met: "いぬ").press("ime\r\rime\r\t")
   expect not chart.contains("あ") and chart.contains("ぬ as め ×2  ぬ ends in a small loop")
 }
 
 test "any keys can be pressed on a screen of any size" (columns: u8, rows: u8, keys: List<u8>) {
-  var player =
-    Player("まっちゃ tea\nちち\nま\nまま\nちま\nまち\nさ", size: (Int(columns), Int(rows)))
+  var learner =
+    on_first_day("まっちゃ tea\nちち\nま\nまま\nちま\nまち\nさ", size: (Int(columns), Int(rows)))
   choices: [Str] = ["\r", "\r", "\r", "ma", "chi", "t", "?", "+", "\t", "\x7f", "é"]
-  for key in keys.first_items(25) { _ = player.press(choices[key % choices.size]) }
+  for key in keys.first_items(25) {
+    learner.look(500ms)
+    _ = learner.press(choices[key % choices.size])
+  }
 }
