@@ -1,13 +1,42 @@
-// Rule 5: reading well brings every word of the list. These tests use only the keys, and take their
-// answers from the reference.
+// These tests act only through the keys.
 import ./fixtures { first_day }
 import ./kana { Kana }
-import ./learner { Learner }
+import ./learner { Learner, on_first_day }
 import ./marking { Mark, Reading }
 import ./progress { Progress }
 import ./reference
 import ./word_list { built_in }
 
+test "capitals, spaces and Backspace don't spoil an answer" {
+  erase = each("\x7f", "\x08")
+  expect on_first_day("ねこ", met: "ねこ").press("{erase}Ne kx{erase}o").contains(" neko_")
+}
+
+test "typing kana brings a hint, until the next key" {
+  var learner = on_first_day("ねこ", met: "ねこ")
+  expect learner.press("ね").contains("Latin letters") and learner.app.typed == ""
+  expect not learner.press("n").contains("Latin letters")
+}
+
+test "Enter with nothing typed counts against nothing" {
+  var learner = on_first_day("ねこ", met: "ねこ")
+  expect learner.press("\r\r").contains("ね こ")
+  expect learner.app.drill.progress.readings[:ne].is_empty()
+}
+
+test "+ brings the next sign, and drops what was typed" {
+  var learner = on_first_day("あ\nああ\nあああ\nああああ\nあああああ\nい", met: "あ")
+  expect learner.press("a+").contains("い is i.") and learner.app.typed == ""
+}
+
+test "the chart takes no letters, and leaves the answer as it was" {
+  var learner = on_first_day("ねこ", met: "ねこ")
+  expect learner.press("ne\txyz\r").contains("ね ne")
+  expect learner.press("\t").contains(" ne_")
+}
+
+// Rule 5: reading well brings every word of the list. The answers come from the reference.
+//
 // Reads every word right, in each of its spellings by turns, until she has been asked them all.
 // Returns false if that takes more than `max_turns`.
 fn is_asked_every_word(words: List<Word>, progress: Progress, seed: Int, max_turns: Int) -> Bool {

@@ -1,8 +1,115 @@
-// How a correction fits the screen. These tests use the keys, and read its table back.
+// What a correction says, and then how it fits the screen.
 import ./answer
 import ./fixtures { Room, first_day, having_met }
-import ./learner { Learner }
+import ./learner { Learner, on_first_day }
+import ./reference
 import ./word_list { built_in }
+
+// The lines of the correction for this answer, without their margins.
+fn corrected(glyphs: Str, typed: Str) -> Text {
+  lines = on_first_day(glyphs, met: glyphs).press("{typed}\r").lines().map(line => "{line.trim()}")
+  lines[2..lines.size - 1].filter(line => not line.is_empty()).join("\n")
+}
+
+test "a correction lines up each sound with what was typed for it" {
+  expect corrected("しゅっぱつ", "shobatsuu") == """
+    しゅ  っぱ  つ
+    you typed  sho   ·ba   tsu  u
+    it reads   shu   ppa   tsu
+    You read ゅ as ょ. Small ゅ joins the sign before it: きゅ is kyu, and しゅ
+    is shu or syu.
+    You left out っ. Small っ doubles the next consonant, so きって is kitte.
+    You read ぱ as ば. ぱ is pa.
+    They look alike: ぱ has a small circle, and ば has two ticks.
+    The extra "u" counts against no sign.
+    """
+}
+
+test "a sign that she doesn't know is explained, once" {
+  expect corrected("ももや", "??ya").ends_with("mo  mo  ya\nも is mo.")
+}
+
+test "one ? for a combined sound isn't told off for leaving a sign out" {
+  screen = corrected("じゅう", "?u")
+  expect screen.contains("じ is ji or zi.\nSmall ゅ joins") and not screen.contains("left out")
+  expect corrected("じゅう", "?").contains("You left out う.")
+}
+
+const wa_remark = "は is usually ha, but at the end of this word it's said wa."
+
+test "a missed は at the end of a greeting is explained as wa" {
+  var learner = on_first_day("こんにちは", met: "こんにちは")
+  screen = learner.press("konnichi?\r")
+  expect screen.contains(wa_remark) and not screen.contains("は is ha.")
+  expect learner.signs_set_back() == "は"
+}
+
+test "any other は, and its lesson, say that it's ha" {
+  expect corrected("はな", "wana").contains("You read は as わ. は is ha.")
+  expect corrected("はは", "hawa").contains("You read は as わ. は is ha.")
+  expect on_first_day("こんにちは", met: "こんにち").press().contains("は is ha.")
+}
+
+const stops = ascii_set(",.")
+
+test "however a sign is missed, its remark has the spelling that's shown under it" {
+  plain = reference.entries.filter(entry => entry.glyphs.char_count() == 1)
+  for text in reference.greetings.map(text => "{text}") + plain.map(entry => "え{entry.glyphs}") {
+    sounds = reference.sounds_of(text) else panic("it's not a word")
+    for at, sound in sounds {
+      for slip in ["?", "", "x", if sound.glyphs == "ぺ" { "ro" } else { "pe" }] {
+        var typed = sounds.map(other => other.spellings[0])
+        shown = replace(edit typed[at], slip)
+        (_, remark) = corrected(text, typed.join("")).cut_text("{sound.glyphs} is ")
+        expect remark is some(said) and said.words().any(part => part.trim_chars(stops) == shown)
+      }
+    }
+  }
+}
+
+const long_vowel_remark = "Type every sign, even in a long vowel."
+
+test "a long vowel that's typed as books print it is wrong, and is explained once" {
+  (text, typed, blamed, remarks) = each(
+    ("とうきょう", "tookyoo", "う", 1),
+    ("とうきょう", "tokyo", "う", 1),
+    ("とうきょう", "to?kyo", "う", 1),
+    ("ふうせん", "fusen", "う", 1),
+    ("せんせい", "sensee", "い", 1),
+    ("ありがとう", "arigato?", "う", 0),
+    ("かう", "ka", "う", 0),
+    ("うそ", "so", "う", 0),
+  )
+  var learner = on_first_day(text, met: text)
+  expect learner.press("{typed}\r").count(long_vowel_remark) == remarks
+  expect learner.signs_set_back() == blamed
+}
+
+test "a vowel is long by the word's sounds, and not by the ones that she typed" {
+  expect corrected("とうふ", "tafu").contains(long_vowel_remark)
+  expect not corrected("かう", "ko").contains(long_vowel_remark)
+}
+
+test "after any sound, only the five book spellings bring the remark on long vowels" {
+  book_spellings: [Str] = ["oう", "oうo", "uう", "eい", "eいe"]
+  for entry in reference.entries {
+    spelling = entry.spellings[0]
+    for vowel in "あいうえお".chars {
+      for slip in ["", "o", "e", "?"] {
+        screen = corrected("{entry.glyphs}{vowel}か", "{spelling}{slip}ka")
+        expect screen.contains(long_vowel_remark)
+          == book_spellings.has("{spelling.last_bytes(1)}{vowel}{slip}")
+      }
+    }
+  }
+}
+
+test "a mix-up that's repeated is counted" {
+  var learner = on_first_day("いぬ", met: "いぬ")
+  expect learner.press("ime\r").contains("They look alike: ぬ ends in a small loop")
+  expect learner.press("\rime\r").contains("Mixed up 2 times lately: ぬ ends in a small loop")
+  expect not learner.press("\riko\r").contains("loop")
+}
 
 // Each has one line of the table, from all of its rows, with no spaces. `below` is what's between
 // the table and the help.
@@ -163,4 +270,29 @@ test "a screen that's too low for the table says that some is left out" {
   var learner = after_answer(Word.parse(phrase), "ni{rest_of_phrase}")
   learner.session.resize((60, each(4..9)))
   expect learner.press().contains("…")
+}
+
+test "a word that's wider than the screen still shows its mistake" {
+  screen = corrected("ねこ".repeat(100), "neko".repeat(99) + "reko")
+  expect screen.count("you typed") == 7 and screen.contains("re  ko\nit reads")
+  expect screen.starts_with("…") and screen.count("…") == 3
+}
+
+test "with a large font, a correction still shows the right answer" {
+  screen = on_first_day("さかな fish", met: "さかな", size: (60, 15)).press("chigata\r")
+  expect screen.contains("it reads   sa   ka  na")
+}
+
+test "a dictionary's long meaning doesn't push out the right answer" {
+  meaning = "(n) one sense of many; ".repeat(100)
+  screen = on_first_day("ねこ {meaning}", met: "ねこ").press("reko\r")
+  expect screen.contains("it reads   ne  ko") and screen.contains("ね ends in a loop")
+}
+
+test "nor does any meaning, on any screen" (room: Room, senses: u8, pick: u16) {
+  asked = built_in.words[pick % built_in.words.size]
+  meaning = "a sense; ".repeat(senses)
+  var learner = on_first_day("{asked} {meaning}", "{asked}", (room.columns, room.rows))
+  card = read_card(learner.press("{"?".repeat(asked.signs.size)}\r"))
+  expect card.reading == asked.usual_spelling()
 }

@@ -1,8 +1,7 @@
-// These tests use the keys and read the screen.
+// These tests use the keys and read the screen. correction.tests has the corrections.
 import ./fixtures { Room }
 import ./kana { Kana }
 import ./learner { on_first_day }
-import ./reference
 import ./word_list
 
 test "signs are introduced until there's a word to read" {
@@ -48,44 +47,10 @@ test "no keys bring a word's spelling or meaning while it's being asked" (keys: 
   }
 }
 
-// The lines of the correction for this answer, without their margins.
-fn corrected(glyphs: Str, typed: Str) -> Text {
-  lines = on_first_day(glyphs, met: glyphs).press("{typed}\r").lines().map(line => "{line.trim()}")
-  lines[2..lines.size - 1].filter(line => not line.is_empty()).join("\n")
-}
-
-test "a correction lines up each sound with what was typed for it" {
-  expect corrected("しゅっぱつ", "shobatsuu") == """
-    しゅ  っぱ  つ
-    you typed  sho   ·ba   tsu  u
-    it reads   shu   ppa   tsu
-    You read ゅ as ょ. Small ゅ joins the sign before it: きゅ is kyu, and しゅ
-    is shu or syu.
-    You left out っ. Small っ doubles the next consonant, so きって is kitte.
-    You read ぱ as ば. ぱ is pa.
-    They look alike: ぱ has a small circle, and ば has two ticks.
-    The extra "u" counts against no sign.
-    """
-}
-
-test "a word that's wider than the screen still shows its mistake" {
-  screen = corrected("ねこ".repeat(100), "neko".repeat(99) + "reko")
-  expect screen.count("you typed") == 7 and screen.contains("re  ko\nit reads")
-  expect screen.starts_with("…") and screen.count("…") == 3
-}
-
-test "a dictionary's long meanings don't push out the new sign, or the right answer" {
+test "a dictionary's long meanings don't push out the new sign" {
   meaning = "(n) one sense of many; ".repeat(100)
   card = on_first_day("あ {meaning}\nあお blue", met: "お").press()
   expect card.contains("│  あ  │") and card.contains("separate tick") and card.contains("あお blue")
-
-  screen = on_first_day("ねこ {meaning}", met: "ねこ").press("reko\r")
-  expect screen.contains("it reads   ne  ko") and screen.contains("ね ends in a loop")
-}
-
-test "with a large font, a correction still shows the right answer" {
-  screen = on_first_day("さかな fish", met: "さかな", size: (60, 15)).press("chigata\r")
-  expect screen.contains("it reads   sa   ka  na")
 }
 
 test "a long notice leaves room for the first lesson" {
@@ -114,7 +79,7 @@ test "however crowded a lesson is, it shows its sign and all of its spellings" (
   }
 }
 
-test "however crowded the screen is, it shows the word, her answer and then the right one" (
+test "however crowded the screen is, it shows the word and her answer" (
   room: Room,
   senses: u8,
   pick: u16,
@@ -124,124 +89,6 @@ test "however crowded the screen is, it shows the word, her answer and then the 
   var learner = on_first_day("{asked} {meaning}", "{asked}", (room.columns, room.rows))
   typed = "?".repeat(asked.signs.size)
   expect has_text(learner.press(typed), "{asked}{typed}_")
-
-  screen = learner.press("\r")
-  spelled = screen.lines().filter_map(line => line.trim().strip_prefix("it reads")).join("")
-  expect has_text(spelled, asked.usual_spelling())
-}
-
-test "a sign that she doesn't know is explained, once" {
-  expect corrected("ももや", "??ya").ends_with("mo  mo  ya\nも is mo.")
-}
-
-test "one ? for a combined sound isn't told off for leaving a sign out" {
-  screen = corrected("じゅう", "?u")
-  expect screen.contains("じ is ji or zi.\nSmall ゅ joins") and not screen.contains("left out")
-  expect corrected("じゅう", "?").contains("You left out う.")
-}
-
-const wa_remark = "は is usually ha, but at the end of this word it's said wa."
-
-test "a missed は at the end of a greeting is explained as wa" {
-  var learner = on_first_day("こんにちは", met: "こんにちは")
-  screen = learner.press("konnichi?\r")
-  expect screen.contains(wa_remark) and not screen.contains("は is ha.")
-  expect learner.signs_set_back() == "は"
-}
-
-test "any other は, and its lesson, say that it's ha" {
-  expect corrected("はな", "wana").contains("You read は as わ. は is ha.")
-  expect corrected("はは", "hawa").contains("You read は as わ. は is ha.")
-  expect on_first_day("こんにちは", met: "こんにち").press().contains("は is ha.")
-}
-
-const stops = ascii_set(",.")
-
-test "however a sign is missed, its remark has the spelling that's shown under it" {
-  plain = reference.entries.filter(entry => entry.glyphs.char_count() == 1)
-  for text in reference.greetings.map(text => "{text}") + plain.map(entry => "え{entry.glyphs}") {
-    sounds = reference.sounds_of(text) else panic("it's not a word")
-    for at, sound in sounds {
-      for slip in ["?", "", "x", if sound.glyphs == "ぺ" { "ro" } else { "pe" }] {
-        var typed = sounds.map(other => other.spellings[0])
-        shown = replace(edit typed[at], slip)
-        (_, remark) = corrected(text, typed.join("")).cut_text("{sound.glyphs} is ")
-        expect remark is some(said) and said.words().any(part => part.trim_chars(stops) == shown)
-      }
-    }
-  }
-}
-
-const long_vowel_remark = "Type every sign, even in a long vowel."
-
-test "a long vowel that's typed as books print it is wrong, and is explained once" {
-  (text, typed, blamed, remarks) = each(
-    ("とうきょう", "tookyoo", "う", 1),
-    ("とうきょう", "tokyo", "う", 1),
-    ("とうきょう", "to?kyo", "う", 1),
-    ("ふうせん", "fusen", "う", 1),
-    ("せんせい", "sensee", "い", 1),
-    ("ありがとう", "arigato?", "う", 0),
-    ("かう", "ka", "う", 0),
-    ("うそ", "so", "う", 0),
-  )
-  var learner = on_first_day(text, met: text)
-  expect learner.press("{typed}\r").count(long_vowel_remark) == remarks
-  expect learner.signs_set_back() == blamed
-}
-
-test "a vowel is long by the word's sounds, and not by the ones that she typed" {
-  expect corrected("とうふ", "tafu").contains(long_vowel_remark)
-  expect not corrected("かう", "ko").contains(long_vowel_remark)
-}
-
-test "after any sound, only the five book spellings bring the remark on long vowels" {
-  book_spellings: [Str] = ["oう", "oうo", "uう", "eい", "eいe"]
-  for entry in reference.entries {
-    spelling = entry.spellings[0]
-    for vowel in "あいうえお".chars {
-      for slip in ["", "o", "e", "?"] {
-        screen = corrected("{entry.glyphs}{vowel}か", "{spelling}{slip}ka")
-        expect screen.contains(long_vowel_remark)
-          == book_spellings.has("{spelling.last_bytes(1)}{vowel}{slip}")
-      }
-    }
-  }
-}
-
-test "a mix-up that's repeated is counted" {
-  var learner = on_first_day("いぬ", met: "いぬ")
-  expect learner.press("ime\r").contains("They look alike: ぬ ends in a small loop")
-  expect learner.press("\rime\r").contains("Mixed up 2 times lately: ぬ ends in a small loop")
-  expect not learner.press("\riko\r").contains("loop")
-}
-
-test "capitals, spaces and Backspace don't spoil an answer" {
-  erase = each("\x7f", "\x08")
-  expect on_first_day("ねこ", met: "ねこ").press("{erase}Ne kx{erase}o").contains(" neko_")
-}
-
-test "typing kana brings a hint, until the next key" {
-  var learner = on_first_day("ねこ", met: "ねこ")
-  expect learner.press("ね").contains("Latin letters") and learner.app.typed == ""
-  expect not learner.press("n").contains("Latin letters")
-}
-
-test "Enter with nothing typed counts against nothing" {
-  var learner = on_first_day("ねこ", met: "ねこ")
-  expect learner.press("\r\r").contains("ね こ")
-  expect learner.app.drill.progress.readings[:ne].is_empty()
-}
-
-test "+ brings the next sign, and drops what was typed" {
-  var learner = on_first_day("あ\nああ\nあああ\nああああ\nあああああ\nい", met: "あ")
-  expect learner.press("a+").contains("い is i.") and learner.app.typed == ""
-}
-
-test "the chart takes no letters, and leaves the answer as it was" {
-  var learner = on_first_day("ねこ", met: "ねこ")
-  expect learner.press("ne\txyz\r").contains("ね ne")
-  expect learner.press("\t").contains(" ne_")
 }
 
 test "the chart has a place for every sign, and lists their other spellings" {
