@@ -1,5 +1,6 @@
-// The days, lists and progress that tests start from.
+// The days, lists, progress and screens that tests share.
 import time { Date }
+import extra/tui
 import ./kana { Kana }
 import ./marking { Mark, Reading }
 import ./progress { Progress }
@@ -43,3 +44,11 @@ pub fn add_readings(
 
 // A screen that's large enough for the drill.
 pub data Room { columns: Int where 40 <= it <= 100, rows: Int where 12 <= it <= 30 }
+
+// What a terminal shows after the program's output. Only the cells that change are sent, so a
+// sentence may not be whole until it's played.
+pub fn played(output: Str) -> Text {
+  var pane = tui.Pane.new(80, 24, 0)
+  _ = pane.push(output.bytes)
+  "{pane.frame(0).text().trim()}"
+}

@@ -2,7 +2,7 @@
 import sockets { FakeSignals }
 import system { FakeDisk, FakeEnv, FakeLog, FakeStdin, FakeStdout }
 import unix { FakeTerminal }
-import extra/tui
+import ./fixtures { played }
 import ./kana { Kana }
 import ./word
 
@@ -189,13 +189,6 @@ test "an older file loses nothing, and its signs have gap 1 and are due today" {
 }
 
 const leave_full_screen = "\x1b[?1049l"
-
-// Only the cells that change are sent, so a sentence may not be whole until it's played.
-fn played(output: Str) -> Text {
-  var pane = tui.Pane.new(80, 24, 0)
-  _ = pane.push(output.bytes)
-  "{pane.frame(0).text().trim()}"
-}
 
 fn last_screen() -> Text {
   played(Stdout.out.utf8_lossy().cut_text(leave_full_screen).0)

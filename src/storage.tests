@@ -1,24 +1,35 @@
 // These tests run whole processes on a simulated machine.
 import file_details
-import extra/tui
 import server/scenarios {
   HostProcess, becomes_true, main_host, power_loss, read_file, remove_file, run_command,
   set_disk_fault, start_command, wait, write_file,
 }
+import ./fixtures { played }
 import ./kana { Kana }
 import ./main
 
-fn screen(process: HostProcess) -> Text {
-  var pane = tui.Pane.new(80, 24, 0)
-  _ = pane.push(process.terminal_output().bytes)
-  pane.frame(0).text()
-}
+fn screen(process: HostProcess) -> Text { played(process.terminal_output()) }
 
 // Types the keys, and waits for the screen to show the text. At a lesson, she takes a second first.
 fn press(process: HostProcess, keys: Str, expected: Str) {
   if screen(process).contains("New sign") { wait(1s) }
   process.type_text(keys)
   expect becomes_true(5s, () => screen(process).contains(expected))
+}
+
+// Looks at the lesson for a second, and leaves it.
+fn leave_lesson(process: HostProcess) {
+  wait(1s)
+  process.type_text("\r")
+  wait(100ms)
+}
+
+// Asks for each sign with +, in case she's at a word, and leaves its lesson.
+fn ask_for_signs(process: HostProcess, count: Int) {
+  for _ in 0..count {
+    press(process, "+", "New sign")
+    leave_lesson(process)
+  }
 }
 
 fn start_drill() -> HostProcess {
@@ -72,7 +83,7 @@ fn start_on_one_word() -> HostProcess {
   write_file("list.txt", "ねこ cat")
   process = start_command("--data mine --words list.txt", has_terminal: true)
   press(process, "", "Read Kana")
-  while screen(process).contains("New sign") { leave_lessons(process, 1) }
+  while screen(process).contains("New sign") { leave_lesson(process) }
   press(process, "", "Type how")
   process
 }
@@ -139,16 +150,6 @@ test "a save that failed is made good by the next answer, or on stopping" with s
 
 const changed_reason = "it was changed outside this drill, so quit and start again"
 
-// Looks at each lesson for a second, and leaves it.
-fn leave_lessons(process: HostProcess, count: Int) {
-  for _ in 0..count {
-    press(process, "+", "New sign")
-    wait(1s)
-    process.type_text("\r")
-    wait(100ms)
-  }
-}
-
 fn says_it_was_changed(process: HostProcess) -> Bool {
   screen(process).words().list().join(" ").contains("Your progress isn't saved: {changed_reason}")
 }
@@ -164,16 +165,16 @@ fn expect_to_quit_unsaved(process: HostProcess) {
 test "a drill that's left open doesn't erase another's progress on the same path" with scenarios {
   scenarios.run(main.main, autostart: false, () => {
     first = start_drill()
-    leave_lessons(first, 1)
+    ask_for_signs(first, 1)
     if each(false, true) { io.rename("mine", "old") } else { io.remove_tree("mine") }
 
     second = start_drill()
-    leave_lessons(second, 6)
+    ask_for_signs(second, 6)
     second.type_text("\x1b")
     expect second.wait_for_exit(5s) == 0
     newer = saved()
 
-    leave_lessons(first, 1)
+    ask_for_signs(first, 1)
     expect says_it_was_changed(first) and screen(first).contains("え is e.")
     expect_to_quit_unsaved(first)
     expect saved() == newer
@@ -299,7 +300,7 @@ fn open_drill() -> OpenDrill {
 
 // Makes a change to her progress, whatever the screen shows.
 fn practice(process: HostProcess, turn: Int) {
-  if screen(process).contains("New sign") { return leave_lessons(process, 1) }
+  if screen(process).contains("New sign") { return leave_lesson(process) }
   process.type_text(if turn % 2 == 0 { "\rneko\r" } else { "\rreko\r" })
   wait(1s)
 }
