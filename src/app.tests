@@ -1,5 +1,5 @@
 // These tests act only through the keys.
-import ./fixtures { first_day }
+import ./fixtures { day, first_day, having_met, words_of }
 import ./kana { Kana }
 import ./learner { Learner, on_first_day }
 import ./marking { Mark, Reading }
@@ -33,6 +33,28 @@ test "the chart takes no letters, and leaves the answer as it was" {
   var learner = on_first_day("ねこ", met: "ねこ")
   expect learner.press("ne\txyz\r").contains("ね ne")
   expect learner.press("\t").contains(" ne_")
+}
+
+test "Esc closes the chart, and only a second one quits" {
+  var learner = on_first_day("ねこ", met: "ねこ")
+  expect learner.press("ne\t").contains("due for review")
+  expect learner.press("\x1b").contains(" ne_") and not learner.session.has_quit()
+  _ = learner.press("\x1b")
+  expect learner.session.has_quit()
+}
+
+test "+ does nothing at a correction, or at a review's card" {
+  var learner = Learner(words_of("ねこ いぬ"), having_met("ねこ"), day("03-02"), 1)
+  correction = learner.press("reko\r")
+  expect correction.contains("you typed") and learner.press("+") == correction
+  card = learner.press("\rneko\r")
+  expect card.contains("Review done: 1 of 2 signs remembered.") and learner.press("+") == card
+}
+
+test "+ isn't offered once every word can be read, and drops nothing" {
+  expect on_first_day("あ\nああ\nあああ\nああああ\nあああああ\nい", met: "あ").press().contains("+")
+  screen = on_first_day("ねこ", met: "ねこ").press("ne+")
+  expect screen.contains(" ne_") and not screen.contains("+")
 }
 
 // Rule 5: reading well brings every word of the list. The answers come from the reference.

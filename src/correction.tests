@@ -50,6 +50,11 @@ test "any other は, and its lesson, say that it's ha" {
   expect on_first_day("こんにちは", met: "こんにち").press().contains("は is ha.")
 }
 
+test "a particle は is ha, and wa gets one remark" {
+  expect on_first_day("わたしは", met: "わたしは").press("watashiha\r").contains("✓")
+  expect corrected("わたしは", "watashiwa").ends_with("shi  ha\nYou read は as わ. は is ha.")
+}
+
 const stops = ascii_set(",.")
 
 test "however a sign is missed, its remark has the spelling that's shown under it" {
@@ -178,6 +183,22 @@ test "otherwise it shows her mistake, and where signs are left out" {
   card = card_for(phrase, "ni{rest_of_phrase}", (40, 12))
   expect card.typed.starts_with("ni") and card.reading.starts_with("ko")
   expect card.signs.strip_suffix("…") is some(shown) and shown != "" and phrase.starts_with(shown)
+}
+
+test "with a mistake at each end, it leaves out the middle" {
+  var learner = on_first_day(phrase, met: phrase, size: (40, 12))
+  screen = learner.press("nitoshimodouzoyoroshikuonegaiitashimamu\r")
+  expect screen.lines()[2..11].map(line => line[2..].trim_end()).join("\n") == """
+               こ  と  し   も  ど  う
+    you typed  ni  to  shi  mo  do  u
+    it reads   ko  to  shi  mo  do  u
+               ぞ  よ  ろ  し   く  お …
+    you typed  zo  yo  ro  shi  ku  o  …
+    it reads   zo  yo  ro  shi  ku  o  …
+              …ま  す
+    you typed …ma  mu
+    it reads  …ma  su
+    """
 }
 
 // Whether `shown` is all of `whole`, but for the parts that a … stands for.

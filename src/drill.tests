@@ -1,4 +1,4 @@
-import ./fixtures { first_day, words_of }
+import ./fixtures { add_readings, first_day, having_met, words_of }
 import ./word_list { built_in }
 
 fn drill_of(list: Str) -> Drill { Drill.new(words_of(list), Progress.new(), first_day, 1) }
@@ -90,4 +90,15 @@ test "skipping ahead offers the next sign, if there is one" {
   drill.move_on(first_day)
   drill.skip_ahead()
   expect drill.stage is :reading(_)
+}
+
+test "if the newest sign is in no word, the latest that is in one has to be learned" {
+  (order, is_lesson) = each(("いぬねこうみそらか", false), ("らいぬねこうみそか", true))
+  var progress = having_met(order)
+  for sign in progress.readings.keys() {
+    add_readings(edit progress, if sign is :ra { 1 } else { 4 }, sign, :right)
+  }
+
+  drill = Drill.new(words_of("いぬ ねこ うみ そら こい はい"), progress, first_day, 1)
+  expect if is_lesson { drill.stage is :meeting(_) } else { drill.stage is :reading(_) }
 }

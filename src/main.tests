@@ -245,3 +245,65 @@ test "one Enter too many doesn't skip the next lesson, and isn't kept for later"
   visit(later, after: 2s)
   expect last_screen().contains(lesson) and saved_signs() == signs
 }
+
+test "Esc at the chart doesn't end the program" {
+  run_as_written()
+  use_list("ねこ")
+  leave_lessons(2)
+  Stdin.after(3s, "ne\t")
+  Stdin.after(4s, "\x1b")
+  visit("k", after: 5s)
+  expect last_screen().contains(" nek_")
+}
+
+test "without --data, progress is kept under the first of three folders that's set" {
+  run_as_written()
+  (first, path) = each(
+    (0, "XDG_DATA_HOME/kana/progress.json"),
+    (1, "LOCALAPPDATA/kana/progress.json"),
+    (2, "HOME/.local/share/kana/progress.json"),
+  )
+  names: [Str] = ["XDG_DATA_HOME", "LOCALAPPDATA", "HOME"]
+  for name in names[first..] { Env.vars[name] = name }
+  Env.arguments = []
+  visit("\r")
+  expect Fs.files.keys().join(" ") == path
+}
+
+test "with none of them set, it asks for --data" {
+  Env.arguments = []
+  expect main() == 1 and Log.lines == ["kana: HOME: it isn't set, so name a folder with --data"]
+}
+
+test "a missing list is refused before any folder is made" {
+  run_as_written()
+  Env.arguments += ["--words", "nowhere.txt"]
+  expect main() == 1 and not io.exists("mine")
+  expect Log.lines == [`kana: can't read the words: "nowhere.txt": no such file or folder`]
+}
+
+test "the first run in README.md goes as it's shown" {
+  run_as_written()
+  use_list("ねこ cat\n")
+  Env.arguments += ["--today", "2027-03-01"]
+  steps: [(Str, Str)] = [
+    ("", "こ is ko."),
+    ("\r", "ね is ne."),
+    ("\r", "ね こ"),
+    ("reko\r", "They look alike: ね ends in a loop, and れ flicks outward."),
+    ("\rneko\r", "✓"),
+    ("\t", "ね ne"),
+    ("\t", "ね こ"),
+  ]
+
+  // Only a run's last screen can be read, so Ctrl-C stops one after each of the earlier steps.
+  last = each(0..steps.size)
+  is_whole_run = last == steps.size - 1
+  for at in 1..=last { Stdin.after(1s * at, steps[at].0) }
+  Stdin.after(10s, if is_whole_run { "\x1b" } else { "\x03" })
+  expect main() == if is_whole_run { 0 } else { 130 }
+  expect last_screen().contains(steps[last].1)
+  if is_whole_run {
+    expect left_on_terminal() == "Next review: 2 signs on 2027-03-02."
+  }
+}

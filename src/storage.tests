@@ -206,6 +206,17 @@ test "so is a pipe or a folder, and the drill goes on" with scenarios {
   })
 }
 
+test "quitting with nothing left to save doesn't look at the file" with scenarios {
+  scenarios.run(main.main, autostart: false, () => {
+    drill = start_on_one_word()
+    press(drill, "neko\r", "✓")
+    write_file("mine/progress.json", "oops")
+    drill.type_text("\x1b")
+    expect drill.wait_for_exit(5s) == 0 and drill.stderr() == "" and saved() == "oops"
+    expect screen(drill).trim() == "Next review: 2 signs on 2027-03-02."
+  })
+}
+
 test "an exact copy of the file, or none, is saved over with no notice" with scenarios {
   scenarios.run(main.main, autostart: false, () => {
     drill = start_on_one_word()
