@@ -1,5 +1,11 @@
-// Whether an answer is right.
+// What she types for a word, and whether it's right.
 import ./word { Sound, Word }
+
+// Only Latin letters can be typed, so an answer can be cut anywhere.
+pub type Answer = Text where it.is_ascii()
+
+// What she types in place of a sign that she can't read.
+pub const dont_know = "?"
 
 // The answer is one listed spelling of each sound, in order, and nothing more.
 pub spec fn spells(sounds: [Sound], answer: [u8]) -> Bool {

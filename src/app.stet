@@ -1,7 +1,7 @@
 // The state of the interface, and what the keys do to it.
+import ./answer { Answer }
 import ./drill { Drill }
 import ./kana { Kana }
-import ./marking { Answer }
 import ./schedule { Day }
 import ./stopwatch { Stopwatch }
 import ./word { Word }

@@ -2,7 +2,7 @@
 import ./fixtures { day, first_day, having_met, words_of }
 import ./kana { Kana }
 import ./learner { Learner, on_first_day }
-import ./marking { Mark, Reading }
+import ./marks { Mark, Reading }
 import ./progress { Progress }
 import ./reference
 import ./word_list { built_in }

@@ -5,7 +5,8 @@
 import random
 import ./kana { Kana }
 import ./lookalikes { are_alike }
-import ./marking { Mark, Piece, divide }
+import ./marking { divide }
+import ./marks { Mark, Piece }
 import ./reference { Entry, answers_for, sounds_of }
 import ./word { Word, glyphs }
 import ./word_list { built_in }

@@ -1,11 +1,12 @@
 // The card after a wrong answer, which lines up the signs with the letters that she typed for them.
 import extra/term_ui as ui
 import extra/tui { Run }
+import ./answer { dont_know }
 import ./kana { Kana }
 import ./lesson { explanation }
 import ./lineup
 import ./lookalikes
-import ./marking { Mark, Piece, dont_know }
+import ./marks { Mark, Piece }
 import ./progress { Progress }
 import ./styles { muted, warning }
 import ./word { Word }

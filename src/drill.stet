@@ -1,9 +1,10 @@
 // The drill: meeting a sign, reading a word, seeing what went wrong, and ending a review.
 import random { Rng }
-import ./answer { is_right, spells }
+import ./answer { Answer, is_right, spells }
 import ./follow_up
 import ./kana { Kana }
-import ./marking { Answer, Mark, Piece, divide }
+import ./marking { divide }
+import ./marks { Mark, Piece }
 import ./order { gain, next_sign }
 import ./practice
 import ./progress { Progress, streak_to_learn }

@@ -2,7 +2,7 @@
 import time { Date }
 import extra/tui
 import ./kana { Kana }
-import ./marking { Mark, Reading }
+import ./marks { Mark, Reading }
 import ./progress { Progress }
 import ./schedule { Day }
 import ./word { Word }

@@ -2,7 +2,7 @@
 import random { Rng }
 import ./kana { Kana }
 import ./lookalikes { are_alike }
-import ./marking { Piece }
+import ./marks { Piece }
 import ./word { Word }
 
 // The piece is a mix-up, and this word has the sign that she took it for.

@@ -1,7 +1,7 @@
 // The table in a correction, which lines up each sound with the letters that she typed for it.
 import unicode
 import extra/tui { Run, Style }
-import ./marking { Piece }
+import ./marks { Piece }
 import ./styles { bad, good, muted, warning }
 import ./word { Word }
 

@@ -3,24 +3,12 @@
 // Every way of dividing it has a cost, which is higher the less likely its mistakes are, and the
 // cheapest is taken, unless two swapped letters explain the answer better. Each sign is then marked
 // by the letters that it and its neighbors were given.
-import ./answer { is_right }
+import ./answer { Answer, dont_know, is_right }
 import ./kana { Kana, doubling_letters, is_vowel, starts_with_lips }
 import ./lookalikes { are_alike }
+import ./marks { Mark, Piece, Reading }
 import ./swaps { find_swap, swapped }
 import ./word { Word, glyphs }
-
-pub type Reading = right | skipped | garbled | mistaken_for(Kana)
-
-pub data Mark { sign: Kana, reading: Reading }
-
-// Some letters of the answer. They have no mark if they're left over, and belong to no sign.
-pub data Piece { letters: Text, mark: Mark? }
-
-// Only Latin letters can be typed, so an answer can be cut anywhere.
-pub type Answer = Text where it.is_ascii()
-
-// What she types in place of a sign that she can't read.
-pub const dont_know = "?"
 
 // What matters is their order. Skipping a sign is likelier than misreading its neighbor, so "kite"
 // for きって is a skipped っ. Two misread signs are likelier than a skipped one with leftovers, or

@@ -2,7 +2,7 @@
 import json { Json }
 import ./kana { Kana }
 import ./lookalikes { are_alike }
-import ./marking { Mark, Reading }
+import ./marks { Mark, Reading }
 import ./schedule { Day, Schedule }
 import ./word { Word }
 

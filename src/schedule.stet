@@ -2,7 +2,7 @@
 import json { Json }
 import time { Date }
 import ./kana { Kana }
-import ./marking { Mark }
+import ./marks { Mark }
 
 // Days are counted from 1970-01-01.
 pub type Day = time.DayNumber

@@ -1,4 +1,4 @@
-import ./marking { Reading }
+import ./marks { Reading }
 
 const today: Day = 100
 
