@@ -7,6 +7,14 @@ pub type Answer = Text where it.is_ascii()
 // What she types in place of a sign that she can't read.
 pub const dont_know = "?"
 
+// `typed` has each sign's letters. Returns those of all the signs after this one.
+pub fn typed_after(typed: [Text], at: Size) -> Text {
+  require at < typed.size
+  claim result.bytes == typed[at + 1..].flat_map(letters => letters.bytes)
+
+  typed[at + 1..].join("")
+}
+
 // The answer is one listed spelling of each sound, in order, and nothing more.
 pub spec fn spells(sounds: [Sound], answer: [u8]) -> Bool {
   last = sounds.last() else return answer.size == 0

@@ -3,9 +3,12 @@
 // Every way of dividing it has a cost, which is higher the less likely its mistakes are, and the
 // cheapest is taken, unless two swapped letters explain the answer better. Each sign is then marked
 // by the letters that it and its neighbors were given.
-import ./answer { Answer, dont_know, is_right }
+import ./answer { Answer, dont_know, is_right, typed_after }
 import ./kana { Kana, doubling_letters, is_vowel, starts_with_lips }
 import ./lookalikes { are_alike }
+import ./marking/rules {
+  is_fair, is_read_rightly, is_sounded_apart, is_spelled_rightly, marks_in, typed_in,
+}
 import ./marks { Mark, Piece, Reading }
 import ./swaps { find_swap, swapped }
 import ./word { Word, glyphs }
@@ -32,96 +35,6 @@ data Step { cost: Int, end: Size, is_leftover: Bool }
 // A piece that isn't marked yet.
 data Cut { letters: Text, is_leftover: Bool }
 
-spec fn marks_in(pieces: [Piece]) -> [Mark] { pieces.filter_map(piece => piece.mark) }
-
-// The letters that each sign was given.
-spec fn typed_in(pieces: [Piece]) -> [Text] {
-  pieces.filter(piece => piece.mark is not none).map(piece => piece.letters)
-}
-
-// Whether a sign's letters are a spelling of it, given the letters that its neighbors have.
-spec fn is_spelled_rightly(word: Word, at: Size, before: Str, letters: Str, after: Str) -> Bool {
-  sign = word.signs.get(at) else return false
-  (previous, next) = (word.signs.get(at - 1), word.signs.get(at + 1))
-  if letters == "" or letters == "?" { return false }
-
-  // っ doubles what she typed next, or else it's the consonant of a next sign that she got wrong.
-  if sign is :small_tsu and next is some(doubled) {
-    return doubling_letters(after).has(letters)
-      or (letters.size == 1
-        and (any spelling in doubled.spellings { spelling.starts_with(letters) })
-        and not any start in doubled.spellings + doubled.stems { after.starts_with(start) })
-  }
-
-  // A glide ends the stem that she typed, or any stem of the right sign if she typed none of those.
-  if sign.is_glide() and previous is some(lead) {
-    if any spelling in lead.spellings { before.ends_with(spelling) } { return false }
-    return sign.endings_after(before).has(letters) or any stem in lead.stems {
-      sign.endings_after(stem).has(letters)
-        and (before.ends_with(stem) or every other in lead.stems { not before.ends_with(other) })
-    }
-  }
-
-  // A stem is enough before a glide, or before a large や, ゆ or よ that she took for one.
-  if sign.stems.has(letters) and next is some(ending) {
-    if ending.is_glide() { return true }
-    if ending.glide() is some(glide)
-        and any end in glide.endings_after(letters) { after.starts_with(end) } {
-      return true
-    }
-  }
-
-  // The blame for that goes to the large sign.
-  if sign.glide() is some(glide) and previous is some(lead) {
-    if any stem in lead.stems {
-      before.ends_with(stem) and glide.endings_after(stem).has(letters)
-    } {
-      return false
-    }
-  }
-
-  suits_m = starts_with_lips(after) and after.get(1) is not some('b' | 'p' | 'm')
-  word.can_spell(at, letters.bytes) or (sign is :n and letters == "m" and suits_m)
-}
-
-// The sign's two letters are swapped, as in "hs" for the し of しゃ, so the last isn't a stem.
-spec fn is_typed_backward(word: Word, typed: [Text], at: Int) -> Bool {
-  sign = word.signs.get(at) else return false
-  letters = typed.get(at) else return false
-  letters.size == 2 and any own in sign.spellings + sign.stems {
-    own.size == 2 and own[0] == letters[1] and own[1] == letters[0]
-  }
-}
-
-// The sign is a glide, and she typed ya, yu or yo for it after the whole sound of any sign that
-// takes one.
-spec fn is_sounded_apart(word: Word, typed: [Text], at: Int) -> Bool {
-  word.signs.get(at) is some(sign)
-    and sign.is_glide()
-    and typed.get(at) is some(letters)
-    and (letters == "ya" or letters == "yu" or letters == "yo")
-    and typed.get(at - 1) is some(before)
-    and any lead: Kana { lead.takes_glide() and lead.spellings.has(before) }
-}
-
-spec fn is_read_rightly(word: Word, typed: [Text], at: Int) -> Bool {
-  if not 0 <= at < min(typed.size, word.signs.size) { return false }
-  after = typed_after(typed, at)
-  before = if is_typed_backward(word, typed, at - 1) { "" } else { typed.get(at - 1) else "" }
-  is_spelled_rightly(word, at, before, typed[at], after) and not is_sounded_apart(word, typed, at)
-}
-
-spec fn is_fair(mark: Mark, letters: Str) -> Bool {
-  (sign, is_credited) = (mark.sign, mark.reading is :right)
-  if letters == "" or letters == "?" { return not is_credited }
-  if sign.is_small() { return true }
-  if sign.spellings.has(letters) { return is_credited or sign is :ya | :yu | :yo }
-  not is_credited
-    or sign.stems.has(letters)
-    or (sign is :n and letters == "m")
-    or (sign is :ha and letters == "wa")
-}
-
 pub fn divide(word: Word, answer: Answer) -> List<Piece> {
   claim terminates
 
@@ -138,11 +51,6 @@ pub fn divide(word: Word, answer: Answer) -> List<Piece> {
   // a sign credit for letters that aren't its own.
   claim every at, mark in marks_in(result) {
     typed_in(result).get(at) is some(letters) and is_fair(mark, letters)
-  }
-
-  // A small sign earns nothing if she sounded it apart from a sign that it could have joined.
-  claim every at, mark in marks_in(result) {
-    if is_sounded_apart(word, typed_in(result), at) { mark.reading is not :right }
   }
 
   cuts = likeliest_cuts(word, answer)
@@ -221,13 +129,6 @@ fn typed_before(word: Word, typed: [Text], at: Size) -> Str {
   is_backward = letters.size == 2
     and (previous.spellings + previous.stems).any(own => own.bytes == swapped(letters, 0))
   if is_backward { "" } else { letters }
-}
-
-fn typed_after(typed: [Text], at: Size) -> Text {
-  require at < typed.size
-  claim result.bytes == typed[at + 1..].flat_map(letters => letters.bytes)
-
-  typed[at + 1..].join("")
 }
 
 // The cuts have every letter in order, and each sign has one of them.
