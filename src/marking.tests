@@ -1,5 +1,6 @@
 import sim
 import ./answer { is_right }
+import ./kana { Kana }
 import ./reference
 import ./word { glyphs }
 import ./word_list { built_in }

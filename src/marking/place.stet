@@ -22,15 +22,14 @@ pub data Place {
   at: Size,
   before: Str,
   after: Str,
-  // Once the answer is divided, `before` has just the previous sign's letters. Until then it has
-  // all of the earlier ones.
-  is_divided: Bool,
+  // The previous sign's own letters. The search doesn't know them yet, and passes none.
+  previous_letters: Str?,
 }
 
 pub fn Place.judge(self, letters: Str) -> Reading {
   claim (result is :right)
     == (is_spelled_rightly(@word, @at, @before, letters, @after)
-      and not (@is_divided and is_sounded_apart(@word, @at, @before, letters)))
+      and not is_sounded_apart(@word, @at, @previous_letters, letters))
 
   if letters == dont_know or letters.is_empty() { return :skipped }
 
@@ -55,10 +54,11 @@ pub fn Place.judge(self, letters: Str) -> Reading {
 // The large sign that she took a glide for, as in "shiyu" for じゅ. That depends on whose letters
 // come before: in "chiyuu" for ちきゅう, she has only left out き.
 fn Place.read_as_large(self, letters: Str) -> Kana? {
-  claim (result is not none) == (@is_divided and is_sounded_apart(@word, @at, @before, letters))
+  claim (result is not none) == is_sounded_apart(@word, @at, @previous_letters, letters)
 
-  if not (@is_divided and @word.signs[@at].is_glide()) { return none }
-  if not Kana.all.any(lead => lead.takes_glide() and lead.spellings.has(@before)) { return none }
+  previous = try @previous_letters
+  if not @word.signs[@at].is_glide() { return none }
+  if not Kana.all.any(lead => lead.takes_glide() and lead.spellings.has(previous)) { return none }
 
   match letters {
     "ya" => :ya

@@ -74,10 +74,11 @@ spec fn is_typed_backward(word: Word, typed: [Text], at: Int) -> Bool {
 
 // The sign is a glide, and she typed ya, yu or yo for it after the whole sound of any sign that
 // takes one.
-pub spec fn is_sounded_apart(word: Word, at: Size, before: Str, letters: Str) -> Bool {
+pub spec fn is_sounded_apart(word: Word, at: Size, previous_letters: Str?, letters: Str) -> Bool {
   word.signs.get(at) is some(sign)
     and sign.is_glide()
     and (letters == "ya" or letters == "yu" or letters == "yo")
+    and previous_letters is some(before)
     and any lead: Kana { lead.takes_glide() and lead.spellings.has(before) }
 }
 
@@ -88,8 +89,7 @@ pub spec fn is_read_rightly(word: Word, typed: [Text], at: Int) -> Bool {
   after = typed_after(typed, at)
   before = if is_typed_backward(word, typed, at - 1) { "" } else { typed.get(at - 1) else "" }
   is_spelled_rightly(word, at, before, typed[at], after)
-    and not (typed.get(at - 1) is some(previous)
-      and is_sounded_apart(word, at, previous, typed[at]))
+    and not is_sounded_apart(word, at, typed.get(at - 1), typed[at])
 }
 
 pub spec fn is_fair(mark: Mark, letters: Str) -> Bool {
