@@ -15,7 +15,7 @@ test "capitals, spaces and Backspace don't spoil an answer" {
 test "typing kana brings a hint, until the next key" {
   var learner = on_first_day("ねこ", met: "ねこ")
   expect learner.press("ね").contains("Latin letters") and learner.app.typed == ""
-  expect not learner.press("n").contains("Latin letters")
+  expect not learner.press(each("n", "\r", "\t")).contains("Latin letters")
 }
 
 test "Enter with nothing typed counts against nothing" {

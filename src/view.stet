@@ -1,4 +1,4 @@
-// What the screen shows, and what each key does.
+// What the screen shows.
 import extra/term_ui as ui
 import extra/tui { Run }
 import ./app { App }
@@ -15,10 +15,9 @@ const min_height_for_gaps = 18
 const max_notice_height = 3
 const margin = 2
 
-// This runs several times for each key, so it changes the state only inside a handler.
+// This runs several times for each key. It lets the app take the key, and then only draws.
 pub fn show(edit app: App, today: Day) {
-  handle_keys(edit app, today, ui.elapsed())
-  time_lesson(edit app, ui.elapsed())
+  app.handle_keys(today)
   ui.column(height: :fill, () => {
     ui.column(padding: (margin, 0), () => header(app))
 
@@ -27,51 +26,6 @@ pub fn show(edit app: App, today: Day) {
     ui.column(height: :fill, padding: (if is_wide { 0 } else { margin }, 0), () => body(app, today))
     ui.column(padding: (margin, 0), () => footer(app))
   })
-}
-
-fn handle_keys(edit app: App, today: Day, now: Duration) {
-  ui.intercept_keys(event => {
-    // An early Enter does nothing, so it leaves the notice too.
-    if event is :key(:enter, :plain) and app.is_early_for_enter(now) { return true }
-
-    // Ctrl-Z gives the screen back to the shell.
-    if event is :key(:char('z'), :ctrl) { app.lesson_time.stop(now) }
-    app.notice.clear()
-    if event is :key(:char(char), :plain) and not app.is_chart_open { app.type_char(char) }
-    false
-  })
-
-  if app.is_chart_open {
-    if ui.is_pressed(:tab, help: "back") or ui.is_pressed(:escape) { app.is_chart_open = false }
-    return
-  }
-
-  is_reading = app.drill.stage is :reading(_)
-  if ui.is_pressed(:enter, help: if is_reading { "check" } else { "go on" }) {
-    app.enter(today, now)
-  }
-
-  // Some terminals send Ctrl-H for Backspace.
-  if ui.is_pressed(:backspace) or ui.is_pressed(:char('h'), mods: :ctrl) { app.erase() }
-  if ui.is_pressed(:tab, help: "chart") {
-    app.is_chart_open = true
-    app.lesson_time.stop(now)
-  }
-
-  if is_reading and app.drill.readable_count < app.drill.words.size {
-    if ui.is_pressed(:char('+'), help: "next sign now") { app.skip_ahead() }
-  }
-
-  if ui.is_pressed(:escape, help: "quit") { ui.quit() }
-}
-
-// Choosing a sign and saving can be slow, so a lesson's time doesn't start at the key that brings
-// it. It starts at a timer, which only fires once the lesson has been drawn.
-fn time_lesson(edit app: App, now: Duration) {
-  if app.is_chart_open or app.lesson_time.is_running() { return }
-  if app.drill.stage is :meeting(offer) and ui.every("drawn {offer.sign}", 1ms) {
-    app.lesson_time.start(now)
-  }
 }
 
 fn header(app: App) {

@@ -73,5 +73,5 @@ test "Ctrl-Z stops a lesson's clock" {
   var learner = on_first_day("ねこ")
   learner.look(300ms)
   _ = learner.press("\x1a")
-  expect learner.app.lesson_time.total(1m) == 300ms
+  expect learner.app.lesson_clock.time_on(:ko, 1m) == 300ms
 }
