@@ -2,6 +2,7 @@
 import extra/term_ui as ui
 import extra/tui { Run }
 import ./answer { dont_know }
+import ./card
 import ./kana { Kana }
 import ./lesson { explanation }
 import ./lineup
@@ -11,15 +12,15 @@ import ./progress { Progress }
 import ./styles { muted, warning }
 import ./word { Word }
 
-// With fewer rows than this beside the table, the card can't spare any for blank lines.
-const min_spare_for_gaps = 15
-
 // The table has the first claim on the room, and the meaning and the remarks get what it leaves.
 pub fn show(word: Word, pieces: [Piece], progress: Progress, width: Size, height: Size) {
   fitted = lineup.fit(word, pieces, width, height)
-  has_gaps = height - fitted.lines.size >= min_spare_for_gaps
-  ui.column(gap: if has_gaps { 1 } else { 0 }, () => {
-    if has_gaps { ui.label("") }
+
+  // A table that wraps leaves less room for blank lines.
+  room = height - (fitted.lines.size - lineup.full_row_height)
+  card.stack(room, () => {
+    // This stands where the question had its line for praise.
+    if card.has_gaps(room) { ui.label("") }
     ui.column(
       height: :fixed(fitted.lines.size),
       () => for line in fitted.lines { ui.styled_text(line, wraps: false, align: :center) },

@@ -21,7 +21,7 @@ data Row { columns: List<Column> = [], follows_cut: Bool = false, precedes_cut: 
 
 const column_gap = 2
 const heading_width = "you typed".size + column_gap
-const full_row_height = 3
+pub const full_row_height = 3
 const ellipsis = Run { text: "…" }
 
 // This is enough for one sound that's typed in place of another, or between two.

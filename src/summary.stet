@@ -3,6 +3,9 @@ import extra/term_ui as ui
 import ./review { Summary }
 import ./styles { good, warning }
 
+// The first sentence needs the whole width of a narrow screen.
+pub const margins = 0
+
 // If the card doesn't fit, only the forgotten signs are cut short.
 pub fn show(summary: Summary) {
   remembered = summary.answered - summary.forgotten.size

@@ -2,6 +2,7 @@
 import extra/term_ui as ui
 import extra/tui { Run }
 import ./app { App }
+import ./card { margin }
 import ./chart
 import ./correction
 import ./lesson
@@ -10,20 +11,14 @@ import ./styles { accent, good, muted, strong, warning }
 import ./summary
 import ./word { Word }
 
-// With fewer rows than this, a card can't spare any for blank lines.
-const min_height_for_gaps = 18
 const max_notice_height = 3
-const margin = 2
 
 // This runs several times for each key. It lets the app take the key, and then only draws.
 pub fn show(edit app: App, today: Day) {
   app.handle_keys(today)
   ui.column(height: :fill, () => {
     ui.column(padding: (margin, 0), () => header(app))
-
-    // The first sentence of a review's card needs the whole width of a narrow screen.
-    is_wide = app.drill.stage is :reviewed(_) and not app.is_chart_open
-    ui.column(height: :fill, padding: (if is_wide { 0 } else { margin }, 0), () => body(app, today))
+    body(app, today)
     ui.column(padding: (margin, 0), () => footer(app))
   })
 }
@@ -40,17 +35,19 @@ fn header(app: App) {
 }
 
 fn body(app: App, today: Day) {
-  ui.with_size((width, height) => {
-    ui.spacer()
-    gap = if height < min_height_for_gaps { 0 } else { 1 }
-    ui.column(gap: gap, () => if app.is_chart_open {
-      chart.show(app.drill.progress, today)
-    } else {
-      stage(app, width, height)
-    })
+  progress = app.drill.progress
+  if app.is_chart_open {
+    return card.frame((_, height) => card.stack(height, () => chart.show(progress, today)))
+  }
 
-    ui.spacer()
-  })
+  match app.drill.stage {
+    :meeting(offer) => under_praise(app, width => lesson.show(offer, progress, width))
+    :reading(word) => under_praise(app, _ => question(word, app.typed, app.drill.left_to_review))
+    :reviewed(done) => under_praise(app, summary.margins, _ => summary.show(done))
+    :correcting(word, pieces) => {
+      card.frame((width, height) => correction.show(word, pieces, progress, width, height))
+    }
+  }
 }
 
 fn footer(app: App) {
@@ -61,25 +58,20 @@ fn footer(app: App) {
   ui.key_help()
 }
 
-fn stage(app: App, width: Size, height: Size) {
-  match app.just_read {
-    // A correction may need every row.
-    none if app.drill.stage is :correcting(_, _) => {}
-    none => ui.label("")
-    // A list's only word is asked again at once, so this mustn't give it away.
-    some(word) if app.drill.stage == :reading(word) => ui.label("✓", style: good, align: :center)
-    some(word) => praise(word)
-  }
-
-  match app.drill.stage {
-    :meeting(offer) => lesson.show(offer, app.drill.progress, width)
-    :reading(word) => question(word, app.typed, app.drill.left_to_review)
-    :correcting(word, pieces) => correction.show(word, pieces, app.drill.progress, width, height)
-    :reviewed(done) => summary.show(done)
-  }
+// Any card that can follow a right answer begins with a line for its praise.
+fn under_praise(app: App, margins: Size = margin, contents: fn(Size)) {
+  card.frame(margins, (width, height) => card.stack(height, () => {
+    praise(app)
+    contents(width)
+  }))
 }
 
-fn praise(word: Word) {
+fn praise(app: App) {
+  word = app.just_read else return ui.label("")
+
+  // A list's only word is asked again at once, so this mustn't give it away.
+  if app.drill.stage == :reading(word) { return ui.label("✓", style: good, align: :center) }
+
   runs: List<Run> = [
     Run { text: "✓ {word}  {word.usual_spelling()}", style: good },
     Run { text: "  {word.meaning}", style: muted },
