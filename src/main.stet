@@ -15,6 +15,7 @@ import ./calendar { Calendar }
 import ./drill { Drill }
 import ./progress { Progress }
 import ./review
+import ./schedule { Day }
 import ./storage { ProgressFile }
 import ./view
 import ./word_list { WordList }
@@ -37,30 +38,31 @@ type Failure { message: LogLine }
 
 // The saved progress is replaced only by a drill that has locked the folder and then read it, and
 // nothing else writes a file.
-claim before storage.load(folder) { storage.lock(folder) returned _ }
+claim before storage.load(folder, _) { storage.lock(folder) returned _ }
 claim before ProgressFile.save(_, _) { storage.load returned _ }
 claim never uses files except [files.read, storage.lock, ProgressFile.save]
 
-// `last_tried` is the progress as of the latest save, whether or not that worked.
-type State { app: App, file: ProgressFile, last_tried: Progress, is_unsaved: Bool = false }
+type State { app: App, file: ProgressFile }
 
 // The view runs several times for each key, but this saves once for each change. The drill goes on
 // after a failure, and the next change tries again.
 fn autosave(edit state: State) {
   claim identical(state.app.drill, old state.app.drill)
-  claim if old state.app.drill.progress == old state.last_tried {
+  claim if old state.app.drill.progress == old state.file.last_tried {
     identical(state, old state)
   } else {
-    state.is_unsaved
+    state.file.has_failed()
       or any ProgressFile.save(_, saved) returned _ { saved == state.app.drill.progress }
   }
 
-  if state.app.drill.progress == state.last_tried { return }
-  state.last_tried = state.app.drill.progress
-  state.is_unsaved = false
-  state.file.save(state.last_tried) catch e {
-    state.is_unsaved = true
+  state.file.save_if_changed(state.app.drill.progress) catch e {
     state.app.notice = "Your progress isn't saved: {e}"
+  }
+}
+
+fn save_at_end(edit state: State) {
+  state.file.save_if_unsaved(state.app.drill.progress) catch e {
+    fail Failure { message: "your latest progress isn't saved: {e}" }
   }
 }
 
@@ -82,7 +84,8 @@ fn run_on_screen(calendar: Calendar, edit state: State) -> ui.Ending {
   ending
 }
 
-fn import_words(path: Path) -> WordList {
+fn choose_list(file: cli.File?) -> WordList {
+  path = file?.path() else return word_list.built_in
   text = io.read_text(path) catch e { fail Failure { message: "can't read the words: {e}" } }
   list = word_list.parse(text)
   if list.words.is_empty() {
@@ -91,6 +94,33 @@ fn import_words(path: Path) -> WordList {
   }
 
   list
+}
+
+fn choose_folder(named: cli.File?) -> Path {
+  named?.path() else (storage.default_folder() catch e { fail Failure { message: "{e}" } })
+}
+
+fn lock_folder(folder: Path) -> io.Lock {
+  storage.lock(folder) catch e {
+    fail Failure {
+      message: match e {
+        storage.InUse(_) => "another drill is using your progress, so quit that one first"
+        io.Error(reason) => "can't keep your progress: {reason}"
+      },
+    }
+  }
+}
+
+fn load_progress(folder: Path, today: Day) -> (ProgressFile, Progress) {
+  storage.load(folder, today) catch e {
+    fail Failure {
+      message: match e {
+        storage.LinksOut(reason) => "{reason}"
+        json.Error(reason) => "{storage.file_in(folder).display()} is damaged: {reason}"
+        io.Error(reason) => "can't read your progress: {reason}"
+      },
+    }
+  }
 }
 
 // Also returns a notice, which is empty if all is well.
@@ -103,51 +133,27 @@ fn choose_calendar(today: Date?) -> (Calendar, Text) {
   (:local(home), "")
 }
 
-fn run(options: Options) -> ui.Ending {
-  list = if options.words is some(file) { import_words(file.path()) } else { word_list.built_in }
-  folder = options.folder?.path()
-    else (storage.default_folder() catch e { fail Failure { message: "{e}" } })
-  _lock = storage.lock(folder) catch e {
-    fail Failure {
-      message: match e {
-        storage.InUse(_) => "another drill is using your progress, so quit that one first"
-        io.Error(reason) => "can't keep your progress: {reason}"
-      },
-    }
-  }
-
-  var (file, progress) = storage.load(folder) catch e {
-    fail Failure {
-      message: match e {
-        storage.LinksOut(reason) => "{reason}"
-        json.Error(reason) => "{storage.file_in(folder).display()} is damaged: {reason}"
-        io.Error(reason) => "can't read your progress: {reason}"
-      },
-    }
-  }
-
-  (calendar, zone_notice) = choose_calendar(options.today)
-  today = calendar.today()
-  progress.schedule_older_signs(today)
-  app = App {
-    drill: Drill.new(list.words, progress, today, Random.below(1 << 62)),
-    notice: zone_notice + list.describe_skipped(),
-  }
-
-  var state = State { app, file, last_tried: progress }
-  ending = run_on_screen(calendar, edit state)
-  if state.is_unsaved or state.app.drill.progress != state.last_tried {
-    state.file.save(state.app.drill.progress) catch e {
-      fail Failure { message: "your latest progress isn't saved: {e}" }
-    }
-  }
-
-  if ending is :quit
-      and review.parting_line(list.words, state.app.drill.progress, calendar.today())
-        is some(line) {
+fn print_parting_line(drill: Drill, today: Day) {
+  if review.parting_line(drill.words.value, drill.progress, today) is some(line) {
     Console.print(line)
   }
+}
 
+fn run(options: Options) -> ui.Ending {
+  list = choose_list(options.words)
+  folder = choose_folder(options.folder)
+  (calendar, zone_notice) = choose_calendar(options.today)
+  notice = zone_notice + list.describe_skipped()
+
+  _lock = lock_folder(folder)
+  today = calendar.today()
+  (file, progress) = load_progress(folder, today)
+  drill = Drill.new(list.words, progress, today, Random.below(1 << 62))
+
+  var state = State { app: App { drill, notice }, file }
+  ending = run_on_screen(calendar, edit state)
+  save_at_end(edit state)
+  if ending is :quit { print_parting_line(state.app.drill, calendar.today()) }
   ending
 }
 

@@ -40,7 +40,7 @@ test "it says so if there's no terminal" {
   expect main() == 1 and Log.lines.any(line => line.contains("can't use the terminal"))
 }
 
-fn saved_progress() -> Progress { storage.load("mine").1 }
+fn saved_progress() -> Progress { json.decode_saved<Progress>(Fs.files["mine/progress.json"]) }
 
 fn saved_signs() -> Text { word.glyphs(saved_progress().readings.keys()) }
 

@@ -5,6 +5,7 @@ import json
 import settings
 import ./links
 import ./progress { Progress }
+import ./schedule { Day }
 
 pub data InUse {}
 pub data Changed {}
@@ -35,20 +36,32 @@ pub program_only fn lock(folder: Path) -> io.Lock {
 
 pub fn file_in(folder: Path) -> Path { "{folder}/progress.json" }
 
-// The lock stays with a folder that's moved, and doesn't keep out a restored backup. So a drill
-// remembers what its file held, and replaces nothing else.
+// How a save went. One can fail after its new file is in place, so `unconfirmed` has what the file
+// may hold. That lasts until a later save gets as far as writing.
+type Outcome = saved | failed | unconfirmed(List<u8>)
+
+// All that the drill knows about what's been saved. The lock stays with a folder that's moved, and
+// doesn't keep out a restored backup, so a drill remembers what its file held, and replaces nothing
+// else.
 pub type ProgressFile {
   folder: Path,
   // What this drill last read or saved.
   seen: List<u8>?,
-  // What it has since tried to save. A save can fail after the new file is in place.
-  unconfirmed: List<u8>? = none,
+  // Her progress as of the latest save, or else as it was loaded.
+  pub readonly last_tried: Progress,
+  outcome: Outcome = :saved,
+}
+
+pub fn ProgressFile.has_failed(self) -> Bool { @outcome is not :saved }
+
+spec fn ProgressFile.unconfirmed(self) -> [u8]? {
+  if @outcome is :unconfirmed(contents) { contents } else { none }
 }
 
 // A damaged file is a failure and not a fresh start, since the next save would erase it.
-pub fn load(folder: Path) -> (ProgressFile, Progress) {
+pub fn load(folder: Path, today: Day) -> (ProgressFile, Progress) {
   claim if succeeds {
-    result.0.unconfirmed is none
+    result.0.unconfirmed() is none
       and if result.0.seen is some(seen) {
         any io.read(_, _) returned contents { contents == seen }
       } else {
@@ -60,13 +73,27 @@ pub fn load(folder: Path) -> (ProgressFile, Progress) {
 
   if links.leads_out(file_in(folder), folder) { fail LinksOut {} }
   saved = io.read(file_in(folder)) catch io.Error { reason: :missing, .. } {
-    return (ProgressFile { folder, seen: none }, Progress.new())
+    return (ProgressFile { folder, seen: none, last_tried: Progress.new() }, Progress.new())
   }
 
-  (ProgressFile { folder, seen: saved }, json.decode_saved<Progress>(saved))
+  // Scheduling an older file's signs doesn't count as a change, so it waits for her first one.
+  var progress = json.decode_saved<Progress>(saved)
+  progress.schedule_older_signs(today)
+  (ProgressFile { folder, seen: saved, last_tried: progress }, progress)
 }
 
-pub fn ProgressFile.save(edit self, progress: Progress) {
+// Tries once for each change, however often it's called.
+pub fn ProgressFile.save_if_changed(edit self, progress: Progress) {
+  if progress != @last_tried { @save(progress) }
+}
+
+// This also tries again after a failure. With nothing to save, it doesn't look at the file.
+pub fn ProgressFile.save_if_unsaved(edit self, progress: Progress) {
+  if progress != @last_tried or @has_failed() { @save(progress) }
+}
+
+fn ProgressFile.save(edit self, progress: Progress) {
+  claim @last_tried == progress and @has_failed() == fails
   claim if succeeds {
     any Snapshot.replace_if_unchanged(_, _, saved, _) returned _ {
       saved == json.encode(progress).bytes
@@ -75,15 +102,19 @@ pub fn ProgressFile.save(edit self, progress: Progress) {
 
   // It never replaces what it hasn't seen, and a refusal doesn't make it count as seen.
   claim before Snapshot.replace_if_unchanged(found, _, _, _) {
-    found.bytes is none or found.bytes == old @seen or found.bytes == old @unconfirmed
+    found.bytes is none or found.bytes == old @seen or found.bytes == old @unconfirmed()
   }
 
   claim if succeeds {
-    @seen == json.encode(progress).bytes and @unconfirmed is none
+    @seen == json.encode(progress).bytes and @unconfirmed() is none
   } else {
-    (@seen == old @seen or @seen == old @unconfirmed)
-      and (@unconfirmed == old @unconfirmed or @unconfirmed == json.encode(progress).bytes)
+    (@seen == old @seen or @seen == old @unconfirmed())
+      and (@unconfirmed() == old @unconfirmed() or @unconfirmed() == json.encode(progress).bytes)
   }
+
+  // It counts as failed until the last line.
+  @last_tried = progress
+  if @outcome is :saved { @outcome = :failed }
 
   path = file_in(@folder)
   if links.leads_out(path, @folder) { fail LinksOut {} }
@@ -91,16 +122,16 @@ pub fn ProgressFile.save(edit self, progress: Progress) {
   // Reading a pipe would never end.
   if io.stat(path) is some(stat) and stat.kind != :file { fail Changed {} }
   found = file_changes.snapshot(path)
-  if found.bytes is not none {
-    if found.bytes != @seen and found.bytes != @unconfirmed { fail Changed {} }
-    @seen = found.bytes
+  if found.bytes is some(held) {
+    if held != @seen and @outcome != :unconfirmed(held) { fail Changed {} }
+    @seen = held
   }
 
   contents = json.encode(progress).into_bytes()
-  @unconfirmed = contents
+  @outcome = :unconfirmed(contents)
   found.replace_if_unchanged(path, contents) catch io.Error { reason: :changed, .. } {
     fail Changed {}
   }
 
-  @seen = @unconfirmed.take()
+  (@seen, @outcome) = (contents, :saved)
 }
