@@ -16,21 +16,33 @@ pub program_only fn leads_out(link: Path, folder: Path) -> Bool {
   name = link.name() else panic("a link has a name")
   home = names_in(io.real_path(folder))
   end = follow(opened, home, "{name}") else return false
-  if is_within(end, home) { return false }
+  if begins_with(end, home) { return false }
+  not (may_come_back(opened, home, end) and really_ends_inside(link, folder))
+}
 
-  // The path may still come back by a link that can't be seen from here, as when the folder is
-  // itself reached by one. That's worth the risk of the advice only if it ends in the name of one
-  // of the folder's files, and isn't in a folder above, since those are known not to be links.
-  file = end.last() else return true
-  if is_within(home, end[..end.size - 1]) or opened.stat(file)?.kind != :file { return true }
-  not (io.is_within(link, folder) catch io.Error { reason: :denied, .. } { false })
+// A path that seems to end outside may still come back by a link that can't be seen from here, as
+// when the folder is itself reached by one. This guesses whether that's worth asking the system.
+program_only fn may_come_back(folder: io.Folder, home: [Text], end: [Text]) -> Bool {
+  file_name = end.last() else return false
+
+  // The folders above this one are known not to be links, so a file in one is really outside.
+  parent = end[..end.size - 1]
+  if begins_with(home, parent) { return false }
+
+  // If the parent is another name for this folder, then this folder has that file.
+  folder.stat(file_name)?.kind == :file
+}
+
+// If the link does lead out, this is denied, and the advice is printed.
+program_only fn really_ends_inside(link: Path, folder: Path) -> Bool {
+  io.is_within(link, folder) catch io.Error { reason: :denied, .. } { false }
 }
 
 fn names_in(path: Str) -> List<Text> {
   path.split('/').filter(name => name != "" and name != ".").map(name => "{name}")
 }
 
-fn is_within(path: [Text], folder: [Text]) -> Bool { path.first_items(folder.size) == folder }
+fn begins_with(path: [Text], folder: [Text]) -> Bool { path.first_items(folder.size) == folder }
 
 // Returns the full path that the name leads to, or none for a loop. `home` is the folder's own.
 program_only fn follow(folder: io.Folder, home: [Text], name: Str) -> List<Text>? {
@@ -42,7 +54,7 @@ program_only fn follow(folder: io.Folder, home: [Text], name: Str) -> List<Text>
     }
 
     path.push(next)
-    if not is_within(path, home) { continue }
+    if not begins_with(path, home) { continue }
     inside = path[home.size..].join("/")
     if folder.stat(inside)?.kind != :link { continue }
 
