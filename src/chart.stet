@@ -2,7 +2,6 @@
 import extra/term_ui as ui
 import extra/tui { Run, Style }
 import ./kana { Kana }
-import ./lookalikes
 import ./progress { Progress }
 import ./schedule { Day }
 import ./styles { accent, good, muted, strong, warning }
@@ -80,10 +79,10 @@ fn mix_ups(progress: Progress) {
   ui.column(() => {
     ui.label("Lookalikes that you've mixed up lately", style: strong)
     for mix_up in found.first_items(mix_ups_shown) {
-      tip = lookalikes.tip(mix_up.shown, mix_up.read_as) else panic("a mix-up is of lookalikes")
+      times = progress.times_made(mix_up)
       ui.styled_text([
-        Run { text: "{mix_up.shown} as {mix_up.read_as} ×{mix_up.times}  ", style: warning },
-        Run { text: tip },
+        Run { text: "{mix_up.shown} as {mix_up.read_as} ×{times}  ", style: warning },
+        Run { text: mix_up.tip() },
       ])
     }
   })

@@ -6,8 +6,7 @@ import ./card
 import ./kana { Kana }
 import ./lesson { explanation }
 import ./lineup
-import ./lookalikes
-import ./marks { Mark, Piece }
+import ./marks { Mark, MixUp, Piece }
 import ./progress { Progress }
 import ./styles { muted, warning }
 import ./word { Word }
@@ -47,8 +46,8 @@ fn remarks(word: Word, pieces: [Piece], progress: Progress) -> List<Run> {
       or (is_unknown and piece.letters.is_empty() and word.continues_sound(at))
     opening = if is_unknown { "" } else { complaint(mark, piece.letters) else continue }
     _ = found.push_unique(Run { text: "{opening}{explanation_in(word, at)}" })
-    if mix_up_warning(mark, progress) is some(text) {
-      _ = found.push_unique(Run { text, style: warning })
+    if mark.mix_up() is some(mix_up) {
+      _ = found.push_unique(Run { text: mix_up_warning(mix_up, progress), style: warning })
     }
   }
 
@@ -102,9 +101,7 @@ fn complaint(mark: Mark, letters: Str) -> Text? {
   }
 }
 
-fn mix_up_warning(mark: Mark, progress: Progress) -> Text? {
-  :mistaken_for(other) = mark.reading else return none
-  tip = try lookalikes.tip(mark.sign, other)
-  times = progress.times_mistaken(mark.sign, other)
+fn mix_up_warning(mix_up: MixUp, progress: Progress) -> Text {
+  (tip, times) = (mix_up.tip(), progress.times_made(mix_up))
   if times > 1 { "Mixed up {times} times lately: {tip}" } else { "They look alike: {tip}" }
 }

@@ -1,4 +1,5 @@
 import ./fixtures { add_readings, first_day, having_met, words_of }
+import ./marks { MixUp }
 import ./word_list { built_in }
 
 fn drill_of(list: Str) -> Drill { Drill.new(words_of(list), Progress.new(), first_day, 1) }
@@ -78,7 +79,8 @@ test "a sign that's misread is set back, even if it's read right later in the wo
   drill.move_on(first_day)
   expect drill.submit("momomomomo", first_day) and drill.progress.has_learned(:mo)
   expect not drill.submit("mamomomomo", first_day)
-  expect drill.progress.streak(:mo) == 0 and drill.progress.times_mistaken(:mo, :ma) == 1
+  expect drill.progress.streak(:mo) == 0
+  expect drill.progress.times_made(MixUp { shown: :mo, read_as: :ma }) == 1
 }
 
 test "skipping ahead offers the next sign, if there is one" {

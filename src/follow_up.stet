@@ -49,18 +49,11 @@ pub fn choose_word(readable: [Word], last: Word?, pieces: [Piece], edit rng: Rng
   for at, piece in pieces {
     invariant has_no_word(readable, last, pieces[..at])
 
-    (shown, read_as) = mix_up_in(piece) else continue
-    with_other = readable.filter(word => word.signs.has(read_as) and word != last)
-    with_both = with_other.filter(word => word.signs.has(shown))
+    mix_up = piece.mark?.mix_up() else continue
+    with_other = readable.filter(word => word.signs.has(mix_up.read_as) and word != last)
+    with_both = with_other.filter(word => word.signs.has(mix_up.shown))
     if (rng.choice(with_both) else rng.choice(with_other)) is some(word) { return word }
   }
 
   none
-}
-
-// The sign that she was shown, and the lookalike that she took it for.
-fn mix_up_in(piece: Piece) -> (Kana, Kana)? {
-  mark = try piece.mark
-  :mistaken_for(other) = mark.reading else return none
-  if are_alike(mark.sign, other) { (mark.sign, other) } else { none }
 }

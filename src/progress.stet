@@ -1,8 +1,7 @@
 // What the learner has been shown, how she has read each sign lately, and when it's due.
 import json { Json }
 import ./kana { Kana }
-import ./lookalikes { are_alike }
-import ./marks { Mark, Reading }
+import ./marks { Mark, MixUp, Reading }
 import ./schedule { Day, Schedule }
 import ./word { Word }
 
@@ -19,9 +18,6 @@ pub type Progress {
 }
 
 pub Progress is Json { is_saved = true }
-
-// She has lately read `shown` as `read_as`, which looks like it.
-pub data MixUp { shown: Kana, read_as: Kana, times: Size }
 
 pub fn Progress.new() -> Progress { Progress {} }
 
@@ -172,21 +168,21 @@ pub fn Progress.streak(self, sign: Kana) -> Size {
 
 pub fn Progress.has_learned(self, sign: Kana) -> Bool { @streak(sign) == streak_to_learn }
 
-pub fn Progress.times_mistaken(self, shown: Kana, read_as: Kana) -> Size {
-  readings = @readings.get(shown) else return 0
-  readings.count(reading => reading == :mistaken_for(read_as))
+pub fn Progress.times_made(self, mix_up: MixUp) -> Size {
+  readings = @readings.get(mix_up.shown) else return 0
+  readings.count(reading => reading == :mistaken_for(mix_up.read_as))
 }
 
-// The commonest come first.
+// The mix-ups that she has made lately. The commonest come first.
 pub fn Progress.mix_ups(self) -> List<MixUp> {
   var found = List<MixUp>()
-  for shown, readings in @readings {
+  for sign, readings in @readings {
     for reading in readings {
-      if reading is :mistaken_for(read_as) and are_alike(shown, read_as) {
-        _ = found.push_unique(MixUp { shown, read_as, times: @times_mistaken(shown, read_as) })
-      }
+      mix_up = Mark { sign, reading }.mix_up() else continue
+      _ = found.push_unique(mix_up)
     }
   }
 
-  found.sorted_by(mix_up => -mix_up.times)
+  found.sort_by_int(mix_up => -@times_made(mix_up))
+  found
 }

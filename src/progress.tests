@@ -23,7 +23,8 @@ test "only lookalikes are mix-ups, and the commonest comes first" {
   add_readings(edit progress, 3, :ne, :mistaken_for(:ko))
   add_readings(edit progress, 2, :nu, :mistaken_for(:me))
   expect progress.mix_ups()
-    == [MixUp { shown: :nu, read_as: :me, times: 2 }, MixUp { shown: :ne, read_as: :re, times: 1 }]
+    == [MixUp { shown: :nu, read_as: :me }, MixUp { shown: :ne, read_as: :re }]
+  expect progress.mix_ups().map(mix_up => progress.times_made(mix_up)) == [2, 1]
 }
 
 test "progress reads back as it was saved, in the order that the signs came" (progress: Progress) {
