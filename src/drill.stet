@@ -135,8 +135,9 @@ pub fn Drill.new(take words: Words, take progress: Progress, today: Day, seed: I
   Drill.resume(Frozen.of(words), progress, Tally.new(), [], random.new(seed), today)
 }
 
-// Carries on with the review, or else with a word for a mix-up in `correction`, or else with a new
-// sign if she's ready for one, or else with an ordinary word.
+// Chooses the next stage. It's the first of these that applies: a word of the review, the card for
+// a review that has just ended, a word for a mix-up in `correction`, a new sign if she's ready for
+// one, or an ordinary word.
 fn Drill.resume(
   take words: Frozen<Words>,
   take progress: Progress,
@@ -327,18 +328,21 @@ pub fn Drill.submit(edit self, typed: Answer, today: Day) -> Bool {
   claim if result { @passes_nothing_over(today) }
 
   :reading(word) = @stage else panic("there's no word to answer")
-  recent = @recent.last_items(recent_words_kept - 1) + [word]
-  var progress = @progress, tally = @tally
-  if is_right(word.sounds(), typed) {
-    progress.record(word.signs.map(sign => Mark { sign, reading: :right }), today)
-    tally.add(word, @progress, progress, today)
-    self = Drill.resume(@words, progress, tally, recent, @rng, today)
-    return true
+  correction = if is_right(word.sounds(), typed) { none } else { divide(word, typed) }
+  marks = match correction {
+    some(pieces) => pieces.filter_map(piece => piece.mark)
+    none => word.signs.map(sign => Mark { sign, reading: :right })
   }
 
-  pieces = divide(word, typed)
-  progress.record(pieces.filter_map(piece => piece.mark), today)
+  recent = @recent.last_items(recent_words_kept - 1) + [word]
+  var progress = @progress, tally = @tally
+  progress.record(marks, today)
   tally.add(word, @progress, progress, today)
-  self = Drill { ..self, progress, tally, recent, stage: :correcting(word, pieces) }
-  false
+  if take correction is some(pieces) {
+    self = Drill { ..self, progress, tally, recent, stage: :correcting(word, pieces) }
+    return false
+  }
+
+  self = Drill.resume(@words, progress, tally, recent, @rng, today)
+  true
 }

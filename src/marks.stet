@@ -20,3 +20,10 @@ pub fn Mark.mix_up(self) -> MixUp? {
 pub fn MixUp.tip(self) -> Text {
   lookalikes.tip(@shown, @read_as) else panic("a mix-up is of lookalikes")
 }
+
+// `marks` are those of one answer. This is also true of a sign that isn't in its word.
+pub spec fn is_right_everywhere(sign: Kana, marks: [Mark]) -> Bool {
+  marks.all(mark => mark.sign != sign or mark.reading is :right)
+}
+
+pub spec fn is_absent(sign: Kana, marks: [Mark]) -> Bool { marks.all(mark => mark.sign != sign) }

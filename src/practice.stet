@@ -7,8 +7,9 @@ import ./word { Word }
 // With fewer words than this, she'd learn the words' order and not their signs.
 const min_words = 5
 
-// A new sign is due when the newest one is learned, and each of the others was right when she last
-// read it. Asking for all of them to be learned at once would stall anyone who makes typos.
+// She's ready for a new sign when the newest one is learned, and each of the others was right when
+// she last read it. Asking for all of them to be learned at once would stall anyone who makes
+// typos.
 pub fn is_ready_for_more(readable: [Word], progress: Progress) -> Bool {
   claim if every word in readable {
     every sign in word.signs { progress.has_learned(sign) }
@@ -51,7 +52,7 @@ fn choose_sign(signs: [Kana], progress: Progress, edit rng: Rng) -> Kana? {
 // `recent` has the last few words, with the latest last. That one is repeated only if there's no
 // other, and the rest only if the sign that's chosen has no other.
 pub fn choose_word(readable: [Word], recent: [Word], progress: Progress, edit rng: Rng) -> Word {
-  require not readable.is_empty() and progress.can_read(readable[0])
+  proved require not readable.is_empty() and progress.can_read(readable[0])
   claim never panics
   claim readable.has(result)
 

@@ -1,7 +1,7 @@
 // What the learner has been shown, how she has read each sign lately, and when it's due.
 import json { Json }
 import ./kana { Kana }
-import ./marks { Mark, MixUp, Reading }
+import ./marks { Mark, MixUp, Reading, is_absent, is_right_everywhere }
 import ./schedule { Day, Schedule }
 import ./word { Word }
 
@@ -77,20 +77,18 @@ pub fn Progress.record(edit self, marks: [Mark], today: Day) {
 
   // A sign that wasn't in the word is left alone, even if another was mistaken for it.
   claim every sign: Kana {
-    if marks.all(mark => mark.sign != sign) { @readings.get(sign) == (old @readings).get(sign) }
+    if is_absent(sign, marks) { @readings.get(sign) == (old @readings).get(sign) }
   }
 
   // A sign that was read right loses nothing by a mistake elsewhere in the word.
   claim every sign: Kana {
-    if marks.all(mark => mark.sign != sign or mark.reading is :right) {
-      @streak(sign) >= (old self).streak(sign)
-    }
+    if is_right_everywhere(sign, marks) { @streak(sign) >= (old self).streak(sign) }
   }
 
   // Each right reading of such a sign counts, and a sign that was misread starts again.
   claim every sign: Kana {
     @streak(sign)
-      == if marks.all(mark => mark.sign != sign or mark.reading is :right) {
+      == if is_right_everywhere(sign, marks) {
         min(streak_to_learn, (old self).streak(sign) + marks.count(mark => mark.sign == sign))
       } else {
         0
@@ -110,11 +108,7 @@ pub fn Progress.record(edit self, marks: [Mark], today: Day) {
   for at, mark in marks {
     invariant every sign: Kana {
       @streak(sign)
-        == if marks[..at].all(other => other.sign != sign or other.reading is :right) {
-          credited.streak(sign)
-        } else {
-          0
-        }
+        == if is_right_everywhere(sign, marks[..at]) { credited.streak(sign) } else { 0 }
     }
 
     if mark.reading is not :right { @add_reading(mark) }

@@ -2,7 +2,7 @@
 import json { Json }
 import time { Date }
 import ./kana { Kana }
-import ./marks { Mark }
+import ./marks { Mark, is_absent, is_right_everywhere }
 
 // Days are counted from 1970-01-01.
 pub type Day = time.DayNumber
@@ -100,10 +100,10 @@ pub fn Schedule.adopt(edit self, sign: Kana, today: Day) {
 
 pub spec fn Schedule.follows(self, before: Schedule, marks: [Mark], today: Day) -> Bool {
   every sign: Kana {
-    if marks.all(mark => mark.sign != sign) {
+    if is_absent(sign, marks) {
       @slots.get(sign) == before.slots.get(sign)
     } else {
-      is_right = marks.all(mark => mark.sign != sign or mark.reading is :right)
+      is_right = is_right_everywhere(sign, marks)
       @slots.get(sign) is some(slot) and slot.follows(before.slot(sign, today), is_right, today)
     }
   }
@@ -115,18 +115,26 @@ pub fn Schedule.record(edit self, marks: [Mark], today: Day) {
 
   for at, sign in Kana.all {
     invariant every other: Kana {
-      if Int(other) >= at or marks.all(mark => mark.sign != other) {
+      if Int(other) >= at or is_absent(other, marks) {
         @slots.get(other) == (old @slots).get(other)
       } else {
-        was_right = marks.all(mark => mark.sign != other or mark.reading is :right)
+        was_right = is_right_everywhere(other, marks)
         @slots.get(other) is some(slot)
           and slot.follows((old self).slot(other, today), was_right, today)
       }
     }
 
     prove Int(sign) == at
-    if marks.all(mark => mark.sign != sign) { continue }
-    is_right = marks.all(mark => mark.sign != sign or mark.reading is :right)
+    is_right = was_read_right(sign, marks) else continue
     @slots[sign] = @slot(sign, today).after_answer(is_right, today)
   }
+}
+
+// Returns none if the sign isn't in the word.
+fn was_read_right(sign: Kana, marks: [Mark]) -> Bool? {
+  claim (result is none) == is_absent(sign, marks)
+  claim if result is some(is_right) { is_right == is_right_everywhere(sign, marks) }
+
+  if not marks.any(mark => mark.sign == sign) { return none }
+  not marks.any(mark => mark.sign == sign and mark.reading is not :right)
 }
