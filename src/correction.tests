@@ -165,10 +165,15 @@ test "a narrow screen has the whole of a built-in word, and its reading" {
 
 test "a very long answer is cut short, and not the word" {
   typed = "itadakimasu{"x".repeat(200)}"
-  (size, is_cut) = each(((40, 12), true), ((42, 24), false))
+  (size, is_shortened) = each(((40, 12), true), ((42, 24), false))
   card = card_for("いただきます", typed, size)
   expect card.signs == "いただきます" and card.reading == "itadakimasu"
-  expect if is_cut { card.typed.ends_with("x…") } else { card.typed == typed }
+  expect if is_shortened { card.typed.ends_with("x…") } else { card.typed == typed }
+}
+
+test "if a longer answer happens to wrap into fewer lines, it's still cut short at one set place" {
+  typed = "se{"x".repeat(81)}n{"x".repeat(6)}ta{"x".repeat(29)}kux"
+  expect card_for("せんたく", typed, (40, 15)).typed.count("x") == 66
 }
 
 const phrase = "ことしもどうぞよろしくおねがいいたします"

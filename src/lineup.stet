@@ -17,7 +17,11 @@ data Column {
 }
 
 // The flags say whether rows are left out just before and after it.
-data Row { columns: List<Column> = [], follows_cut: Bool = false, precedes_cut: Bool = false }
+data Row {
+  columns: List<Column> = [],
+  follows_omission: Bool = false,
+  precedes_omission: Bool = false,
+}
 
 const column_gap = 2
 const heading_width = "you typed".size + column_gap
@@ -33,43 +37,48 @@ pub fn fit(word: Word, pieces: [Piece], width: Size, height: Size) -> Lineup {
   whole = wrap(all, width)
   if height_of(whole) <= height { return Lineup { lines: draw(whole), is_whole: true } }
 
-  allowances = List.filled_by(width * height, extra => extra)
-  fitting =
-    allowances.partition_point(extra => { height_of(wrap(shorten(all, extra), width)) <= height })
-
-  rows = if fitting > 0 {
-    wrap(shorten(all, fitting - 1), width)
+  rows = if most_extra_letters(all, width, height) is some(extra) {
+    wrap(narrowed(all, extra), width)
   } else {
-    excerpt(wrap(shorten(all, extra_letters_in_excerpt), width), height)
+    excerpt(wrap(narrowed(all, extra_letters_in_excerpt), width), height)
   }
 
   Lineup { lines: draw(rows), is_whole: false }
 }
 
+// Searches for the most letters that each column can keep beyond its sound's width, with the table
+// still fitting. Returns none if it doesn't fit even with no extra letters.
+fn most_extra_letters(all: [Column], width: Size, height: Size) -> Size? {
+  // The screen can't show more letters than it has cells. Rarely, a wider column wraps into fewer
+  // lines, so the answer depends on which counts are tried. `Int.partition_point` needs no list,
+  // but it tries others, and would change what she sees.
+  counts = List.filled_by(width * height, extra => extra)
+  too_many = counts.partition_point(extra => height_of(wrap(narrowed(all, extra), width)) <= height)
+  Size.of(too_many - 1)
+}
+
+// A piece that's inside a sound goes in that sound's column, even if it's left over.
 fn columns(word: Word, pieces: [Piece]) -> List<Column> {
-  var found = List<Column>(), next = 0
-  for sound in word.sounds() {
-    var leftovers = Column {}
-    while pieces[next].mark is none {
-      leftovers.add(pieces[next])
-      next += 1
+  sounds = word.sounds()
+  var found = List<Column>(), next_sign = 0, next_sound = 0
+  for piece in pieces {
+    if not word.continues_sound(next_sign) {
+      if piece.mark is not none {
+        found.push(Column { spelling: [Run { text: sounds[next_sound].spellings[0] }] })
+        next_sound += 1
+      } else if not (found.last() is some(last) and last.is_leftover()) {
+        found.push(Column {})
+      }
     }
 
-    if not leftovers.typed.is_empty() { found.push(leftovers) }
-    var column = Column { spelling: [Run { text: sound.spellings[0] }] }
-    while column.signs.size < sound.signs.size {
-      column.add(pieces[next])
-      next += 1
-    }
-
-    found.push(column)
+    found[found.size - 1].add(piece)
+    if piece.mark is not none { next_sign += 1 }
   }
 
-  var leftovers = Column {}
-  for piece in pieces[next..] { leftovers.add(piece) }
-  if not leftovers.typed.is_empty() { found.push(leftovers) }
   found
 }
+
+fn Column.is_leftover(self) -> Bool { @signs.is_empty() }
 
 fn Column.add(edit self, piece: Piece) {
   if piece.mark?.reading != :right { @has_mistake = true }
@@ -91,35 +100,43 @@ fn Column.width(self) -> Int { max(@sound_width(), @typed.size) + column_gap }
 
 fn Row.width(self) -> Int { heading_width + @columns.sum(column => column.width()) }
 
-fn Row.has_signs(self) -> Bool { @columns.any(column => not column.signs.is_empty()) }
+fn Row.has_signs(self) -> Bool { @columns.any(column => not column.is_leftover()) }
 
 fn height_of(rows: [Row]) -> Int {
   rows.sum(row => if row.has_signs() { full_row_height } else { 1 })
 }
 
-// Cuts her letters short wherever they're more than `extra` wider than their sound. At 0, leftovers
-// share a neighbor's column, so that her answer takes no room from the word.
-fn shorten(all: [Column], extra: Size) -> List<Column> {
-  var kept = List<Column>()
+// No column is then more than `extra` wider than its sound. Leftovers have no sound, so at 0 they
+// have no room for a column of their own.
+fn narrowed(all: [Column], extra: Size) -> List<Column> {
+  shorten(if extra == 0 { merge_leftovers(all) } else { copy all }, extra)
+}
+
+// Leftovers share a neighbor's column, so that her answer takes no room from the word.
+fn merge_leftovers(all: [Column]) -> List<Column> {
+  var merged = List<Column>()
   for column in all {
-    if extra == 0
-        and edit kept.last() is some(last)
-        and (last.signs.is_empty() or column.signs.is_empty()) {
+    if edit merged.last() is some(last) and (last.is_leftover() or column.is_leftover()) {
       last.signs += column.signs
       last.typed += column.typed
       last.spelling += column.spelling
       last.has_mistake = true
     } else {
-      kept.push(column)
+      merged.push(column)
     }
   }
 
-  for edit column in kept {
+  merged
+}
+
+// Ends her letters with … wherever they're more than `extra` wider than their sound.
+fn shorten(take all: List<Column>, extra: Size) -> List<Column> {
+  for edit column in all {
     room = column.sound_width() + extra
     if column.typed.size > room { column.typed = column.typed[..room - 1] + [ellipsis] }
   }
 
-  kept
+  all
 }
 
 // Letters that are too many for one row go on to the next.
@@ -153,8 +170,8 @@ fn excerpt(rows: [Row], height: Size) -> List<Row> {
 
   kept.map(at => Row {
     columns: rows[at].columns,
-    follows_cut: at > 0 and not kept.has(at - 1),
-    precedes_cut: at < rows.size - 1 and not kept.has(at + 1),
+    follows_omission: at > 0 and not kept.has(at - 1),
+    precedes_omission: at < rows.size - 1 and not kept.has(at + 1),
   })
 }
 
@@ -162,16 +179,16 @@ fn padded(runs: [Run], width: Int) -> List<Run> {
   runs + [Run { text: " ".repeat(width - width_of(runs)) }]
 }
 
-// The marks for a cut go in the gaps, so they make the row no wider.
+// The … for an omission goes in a gap, so it makes the row no wider.
 fn Row.line(self, heading: Str, cell: fn(Column) -> List<Run>) -> List<Run> {
   var line = padded([Run { text: heading, style: muted }], heading_width - 1), edge = heading_width
-  if @follows_cut { line.push(ellipsis) }
+  if @follows_omission { line.push(ellipsis) }
   for column in @columns {
     line = padded(line, edge) + cell(column)
     edge += column.width()
   }
 
-  if @precedes_cut { padded(line, edge - 1) + [ellipsis] } else { line }
+  if @precedes_omission { padded(line, edge - 1) + [ellipsis] } else { line }
 }
 
 fn Row.lines(self) -> List<List<Run>> {
