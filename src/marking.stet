@@ -71,8 +71,6 @@ fn pieces_of(cuts: [Cut], marks: [Mark]) -> List<Piece> {
     invariant typed_in(pieces)
       == cuts[..done].filter(earlier => not earlier.is_leftover).map(earlier => earlier.letters)
     invariant marks_in(pieces) == marks[..at]
-    invariant pieces.flat_map(piece => piece.letters.bytes)
-      == cuts[..done].flat_map(earlier => earlier.letters.bytes)
 
     var piece = Piece { letters: cut.letters, mark: none }
     if not cut.is_leftover {

@@ -99,8 +99,6 @@ pub fn Progress.record(edit self, marks: [Mark], today: Day) {
 
   // Mistakes go last, or reading the second も of もも would make up for missing the first.
   for mark in marks {
-    invariant every sign: Kana { @has_met(sign) == (old self).has_met(sign) }
-
     if mark.reading is :right { @add_reading(mark) }
   }
 

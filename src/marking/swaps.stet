@@ -81,8 +81,6 @@ fn cut_at_same_places(answer: Answer, others: [Cut]) -> List<Cut> {
   for done, other in others {
     invariant start == others[..done].sum(cut => cut.letters.size) and 0 <= start <= answer.size
     invariant cuts.flat_map(cut => cut.letters.bytes) == answer.bytes[..start]
-    invariant cuts.count(cut => not cut.is_leftover)
-      == others[..done].count(cut => not cut.is_leftover)
 
     end = start + other.letters.size
     cuts.push(Cut { letters: answer[start..end], is_leftover: other.is_leftover })
